@@ -1,0 +1,25 @@
+# Notes
+
+## Open questions about the spec
+
+1. **When do the journal and the encoder "disagree by more than half a turn"?** Every reading of a
+   single-turn encoder is within half a turn of every position, so taken literally they never do.
+   We count only positions that the cables allow: the controller refuses when no position inside
+   the limits has that reading and lies within half a turn of what the journal expects. It also
+   refuses a tie, where two allowed positions are each exactly half a turn away.
+   **So a mount that's turned more than half a turn behind the controller's back can be recovered
+   a whole turn out,** and no reading can show it. Home it after any such work. A tolerance well
+   under half a turn would catch more of these. Does the owner want one?
+2. **Which path to an allowed target could pass outside the limits?** A direct slew between two
+   allowed positions never does. We take it to mean a move through waypoints, or a turn to a
+   bearing in a given direction, and offer both.
+
+## Rules that must always hold
+
+1. The drive is never sent a move until that move's entry is synced to the journal.
+2. A recovered position has the encoder's remainder, and is within half a turn of the position that
+   the journal expects.
+3. Wherever a crash stops a slew, however long the slew was, the restart finds the true position.
+4. The mount is never sent outside the cable wrap limits. A move whose target or path is outside
+   them is refused before any of it is made.
+5. Once the journal and the encoder disagree, nothing moves until an operator homes the mount.
