@@ -1,0 +1,71 @@
+// Splits a slew into legs, and keeps it inside the cable wrap limits.
+//
+// One entry for a long slew wouldn't do: a crash could stop the mount at any of several positions
+// that the encoder can't tell apart. So a slew is sent as legs of at most a quarter turn.
+pub module
+
+import ./axis { Axis, Position }
+
+// One move that's sent to the drive.
+pub data Leg { from: Position, to: Position }
+
+pub spec fn Leg.passes(self, position: Int) -> Bool {
+  min(@from, @to) <= position <= max(@from, @to)
+}
+
+// Whether the leg is short enough to recover from, and stays inside the limits all the way.
+pub spec fn Leg.is_safe(self, axis: Axis) -> Bool {
+  axis.min <= @from <= axis.max
+    and axis.min <= @to <= axis.max
+    and -axis.counts_per_turn <= 4 * (@to - @from) <= axis.counts_per_turn
+}
+
+// Returns where to look for a mount that may have stopped anywhere on this leg. The middle leaves
+// the most room for it to coast or be blown either way.
+pub fn Leg.middle(self) -> Position { @from + (@to - @from) / 2 }
+
+// Returns the next leg of the direct slew from `from` to `target`.
+pub fn next_leg(axis: Axis, from: Position, target: Position) -> Leg {
+  claim result.from == from and Leg { from, to: target }.passes(result.to)
+  claim if from != target { result.to != from }
+  claim if axis.allows(from) and axis.allows(target) { result.is_safe(axis) }
+
+  longest = axis.counts_per_turn / 4
+  Leg { from, to: target.clamp(from - longest, from + longest) }
+}
+
+// Wherever the mount stops on a safe leg, unwrapping its reading gives its true position.
+pub proof fn any_stop_is_recovered(axis: Axis, leg: Leg, stop: Position) {
+  require leg.is_safe(axis), leg.passes(stop)
+  claim axis.unwrap(leg.middle(), axis.reading_at(stop)) == stop
+}
+
+pub type OutsideLimits = target(Int) | path(Int)
+
+// Returns the positions to slew to in turn, which are the waypoints and then the target. The limits
+// are one interval, so a direct slew between two allowed positions stays inside them.
+pub fn route(axis: Axis, waypoints: [Int], target: Int) -> List<Position> fails OutsideLimits {
+  claim succeeds == (axis.allows(target) and waypoints.all(waypoint => axis.allows(waypoint)))
+  claim if succeeds {
+    result.size == waypoints.size + 1 and result[waypoints.size] == target
+  }
+
+  claim if succeeds {
+    every i in 0..waypoints.size { result[i] == waypoints[i] }
+  }
+
+  claim if succeeds {
+    every stop in result { axis.allows(stop) }
+  }
+
+  if not axis.allows(target) { fail OutsideLimits.target(target) }
+
+  var stops = List<Position>()
+  for waypoint in waypoints {
+    if not axis.allows(waypoint) { fail OutsideLimits.path(waypoint) }
+    stops.push(waypoint)
+  }
+
+  stops.push(target)
+  stops
+}
