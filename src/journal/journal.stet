@@ -1,0 +1,102 @@
+// The journal of one axis, which is a write-ahead log in a folder.
+pub module
+
+import bytes { Bytes }
+import io
+import axis/axis { Axis, Position }
+import axis/slew { Leg }
+import server/wal
+
+// Each entry says all that's known of the position, so only the latest is needed to recover.
+pub type Entry =
+  | configured(axis: Axis)               // always the first entry, and only the first
+  | homed(at: Position)                  // an operator has said where the mount is
+  | started(leg: Leg, target: Position)  // this leg is about to be sent to the drive
+  | completed(at: Position)              // the encoder shows that the leg is finished
+  | recovered(at: Position)              // the mount was found here, and not by finishing a leg
+  | lost                                 // the position is unknown until the mount is homed
+
+pub Entry is Bytes { is_saved = true }
+
+// Returns where the mount should be if this is the latest entry, or none if it has to be homed.
+pub fn Entry.expected(self) -> Position? {
+  match self {
+    :homed(at) | :completed(at) | :recovered(at) => at
+    :started(leg, _) => leg.middle()
+    :configured(_) | :lost => none
+  }
+}
+
+pub type OpenError = not_created | already_created
+
+// An open journal. No other process can open it until this one ends.
+pub unique type Journal {
+  log: wal.BlockingLog,
+  pub readonly axis: Axis,
+  pub readonly latest: Entry,
+}
+
+const log_name = "journal"
+
+// Every start replays the log, so it's cut back to its latest entry after about this much growth.
+const checkpoint_bytes = 64 * 1024
+
+// Starts a journal in `folder`, which is made if it's missing.
+pub fn create(folder: Path, axis: Axis) -> Journal {
+  var replay = Replay {}
+  var log = wal.open_blocking(folder, log_name, record => replay.add(record))
+  if replay.axis is not none { fail OpenError.already_created }
+
+  first = Entry.configured(axis)
+  log.append(bytes.encode(first))
+  Journal.of(log, axis, first)
+}
+
+pub fn open(folder: Path) -> Journal {
+  // Opening a log creates it, and a mistyped folder shouldn't get one.
+  if not io.exists("{folder}/{log_name}.0") and not io.exists("{folder}/{log_name}.1") {
+    fail OpenError.not_created
+  }
+
+  var replay = Replay {}
+  log = wal.open_blocking(folder, log_name, record => replay.add(record))
+  (some(axis), some(latest)) = (replay.axis, replay.latest) else fail OpenError.not_created
+  Journal.of(log, axis, latest)
+}
+
+fn Journal.of(take log: wal.BlockingLog, axis: Axis, latest: Entry) -> Journal {
+  log.set_checkpoint_size(checkpoint_bytes)
+  Journal { log, axis, latest }
+}
+
+// Returns once `entry` is on the disk. After a failure, a restart may or may not find it.
+pub fn Journal.append(edit self, entry: Entry) {
+  require entry is not :configured(_)
+
+  claim @axis == old @axis
+  claim @latest == if succeeds { entry } else { old @latest }
+  claim if succeeds {
+    any wal.BlockingLog.append(_, record) returned _ { record == bytes.encode(entry) }
+  }
+
+  @log.append(bytes.encode(entry))
+  @latest = entry
+
+  first = Entry.configured(@axis)
+  @log.checkpoint_if_due(put => {
+    put(bytes.encode(first))
+    put(bytes.encode(entry))
+  })
+}
+
+// What the records of a log have said so far.
+data Replay { axis: Axis? = none, latest: Entry? = none }
+
+// Returns false for a record that this program wouldn't have written here.
+fn Replay.add(edit self, record: [u8]) -> Bool {
+  entry = bytes.try_decode<Entry>(record) else return false
+  if (entry is :configured(_)) != (@axis is none) { return false }
+  if entry is :configured(axis) { @axis = axis }
+  @latest = entry
+  true
+}
