@@ -1,12 +1,15 @@
 // The mount's controller, which is the only code that talks to both the journal and the drive.
 // It keeps no position of its own. Each action works that out from the journal and the encoder.
 import axis/axis { Axis, Position }
-import axis/slew
+import axis/slew { Leg }
 import journal/journal { Entry, Journal }
 
 pub port Drive {
   // Returns the angle within one turn.
   read_encoder() readonly within 5s -> reads(Int) | failed(Text)
+
+  // Turns the mount by the leg's length, and returns once it's standing still.
+  send(leg: Leg) within forever -> stopped | failed(Text)
 }
 
 // The reasons that the mount can't move until it's homed.
@@ -15,7 +18,12 @@ pub type NeedsHoming =
   // `is_journaled` is false if the disk failed, so that a restart may not remember this.
   | disagreement(expected: Position, reading: Int, is_journaled: Bool)
 
-pub type DriveFault = failed(Text) | no_answer | impossible_reading(Int)
+pub type DriveFault =
+  | failed(Text)
+  | no_answer
+  | impossible_reading(Int)
+  | missed(leg: Leg, stopped_at: Position)
+
 pub data WrongHome { position: Int, reading: Int }
 
 fn read_encoder(axis: Axis) -> Int {
@@ -85,4 +93,52 @@ pub fn home(edit journal: Journal, position: Int) {
   // The log drops a damaged last record. That mustn't bring back a turn that was just corrected.
   if journal.latest.expected() is not none { journal.append(:lost) }
   journal.append(:homed(position))
+}
+
+// Slews through each waypoint to `target`. The whole route is checked before any of it is sent.
+pub fn move(edit journal: Journal, waypoints: [Int], target: Int) {
+  // The latest entry that was synced is the one for this very leg.
+  claim before Drive.send(leg) {
+    last Journal.append(_, entry) returned _ and entry is :started(started, _) and started == leg
+  }
+
+  // Each leg starts where the mount was just found, and can't take it outside the limits.
+  claim before Drive.send(leg) { last recover returned found and found == leg.from }
+  claim before Drive.send(leg) { leg.is_safe((old journal).axis) }
+
+  // Nothing at all is sent for a route that leaves the limits, or for a mount that needs homing.
+  claim before Drive.send(_) {
+    (old journal).axis.allows(target)
+      and waypoints.all(waypoint => (old journal).axis.allows(waypoint))
+      and (old journal).latest.expected() is not none
+      and recover never failed
+  }
+
+  claim if succeeds { journal.latest.expected() == target }
+
+  axis = journal.axis
+  stops = slew.route(axis, waypoints, target)
+  var position = recover(edit journal)
+  for stop in stops {
+    invariant axis.allows(position) and last recover returned position
+
+    while position != stop {
+      invariant axis.allows(position) and last recover returned position
+
+      leg = slew.next_leg(axis, position, stop)
+      journal.append(:started(leg, target))
+      send(leg)
+      position = recover(edit journal)
+      if position != leg.to { fail DriveFault.missed(leg, position) }
+    }
+  }
+}
+
+// After a failure the leg stays open in the journal, just as it does after a crash.
+fn send(leg: Leg) {
+  match Drive.send(leg) {
+    :stopped => {}
+    :failed(reason) => fail DriveFault.failed(reason)
+    :timed_out | :canceled | :malformed => fail DriveFault.no_answer
+  }
 }

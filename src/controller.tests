@@ -1,11 +1,20 @@
+import bytes
+import error
 import system { FakeDisk }
 
 const degrees = Axis { counts_per_turn: 360, min: -540, max: 540 }
 
-shared type FakeMount { position: Int = 0 }
+// The mount jams if a leg would take it clockwise past `jams_at`.
+shared type FakeMount { position: Int = 0, jams_at: Int? = none }
 
 FakeMount is Drive {
   fn read_encoder(self) -> Drive.read_encoder { :reads(@position.floor_mod(360)) }
+
+  fn send(edit self, leg: Leg) -> Drive.send {
+    @position += leg.to - leg.from
+    if @jams_at is some(jam) { @position = min(@position, jam) }
+    :stopped
+  }
 }
 
 with Drive = FakeMount {}, Fs, Disk, FileInfo, FileControl = FakeDisk.new()
@@ -48,7 +57,7 @@ test "drifts that add up to over a turn are followed" {
 
 test "an unfinished leg is closed where the mount stopped" {
   var log = homed_at(300)
-  log.append(:started(slew.Leg { from: 300, to: 390 }, 500))
+  log.append(:started(Leg { from: 300, to: 390 }, 500))
   stop = each(300, 345, 389, 390)
   Drive.position = stop
   expect recover(edit log) == stop
@@ -78,4 +87,85 @@ test "a faulty encoder changes nothing" {
   Drive.read_encoder.answer_next(each(:reads(360), :reads(-1), :failed("no signal"), :timed_out))
   expect recover(edit log) fails DriveFault
   expect log.latest == :homed(400)
+}
+
+fn leg_ends() -> List<Int> { Drive.send.calls.map(call => call.args.leg.to) }
+
+test "a move goes through its waypoints in quarter turns" {
+  var log = homed_at(0)
+  move(edit log, [200, 200], 100)
+  expect leg_ends() == [90, 180, 200, 110, 100]
+  expect Drive.position == 100 and log.latest == :completed(100)
+}
+
+test "a move starts from where the mount has drifted to" {
+  var log = homed_at(350)
+  Drive.position = 370
+  move(edit log, [], 400)
+  expect Drive.position == 400
+}
+
+// Whether a write to the disk has this leg's entry in it. The log escapes a record's newlines.
+fn has_entry(data: [u8], leg: Leg, target: Position) -> Bool {
+  record = bytes.encode(Entry.started(leg, target))
+  record.split('\n').all(piece => data.contains(piece))
+}
+
+test "each leg is written and then synced before it reaches the drive" {
+  var log = homed_at(0)
+  move(edit log, [-100], 500)
+  expect Drive.send.calls.size == 9
+
+  expect before Drive.send(leg) {
+    any Disk.write_at(_, _, data) returned :done { has_entry(data, leg, 500) }
+  }
+
+  expect before Drive.send(leg) {
+    after Disk.write_at(_, _, data) returned _ {
+      not has_entry(data, leg, 500) or Disk.sync returned :done
+    }
+  }
+}
+
+test "a leg whose entry can't be synced is never sent" {
+  var log = homed_at(0)
+  legs_sent = each(0..3)
+
+  // A leg has one sync for its start and one for its end.
+  Disk.syncs_before_failure = 2 * legs_sent
+  expect move(edit log, [], 500) fails error.Error { .. }
+  expect Drive.send.calls.size == legs_sent
+}
+
+test "a route that leaves the limits sends nothing, not even its allowed part" {
+  var log = homed_at(0)
+  expect move(edit log, [], 541) fails slew.OutsideLimits.target(541)
+  expect move(edit log, [100, -541], 0) fails slew.OutsideLimits.path(-541)
+  expect Drive.send never called
+  expect log.latest == :homed(0)
+}
+
+test "a mount that needs homing isn't moved" {
+  var log = homed_at(0)
+  Drive.position = 180
+  expect move(edit log, [], 90) fails NeedsHoming.disagreement(0, 180, true)
+  expect move(edit log, [], 90) fails NeedsHoming.not_homed
+  expect Drive.send never called
+}
+
+test "a jam ends the move, and the position is still known" {
+  var log = homed_at(0)
+  Drive.jams_at = 100
+  expect move(edit log, [], 500) fails DriveFault.missed(Leg { from: 90, to: 180 }, 100)
+  expect leg_ends() == [90, 180] and log.latest == :recovered(100)
+}
+
+test "a drive that fails leaves its leg open, to be recovered later" {
+  var log = homed_at(350)
+  Drive.send.answer_next(each(:failed("overcurrent"), :timed_out))
+  expect move(edit log, [], 500) fails DriveFault
+  expect leg_ends() == [440]
+
+  Drive.position = 420
+  expect recover(edit log) == 420
 }
