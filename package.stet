@@ -5,4 +5,4 @@ folder src/journal trusted
 
 // All that this program may access. If its code needs more, stet check says what to add.
 limits src/main.stet
-  may read args
+  may edit $1
