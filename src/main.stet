@@ -20,7 +20,8 @@ type Command =
   | init(Init)               // start a journal
   | home(position: Int)      // say where the mount really is, with its whole turns
   | move(target: Int, Move)  // slew to an unwrapped position
-  | recover                  // work out the position from the journal and the encoder
+  | recover(Recover)         // work out the position from the journal and the encoder
+  | push(counts: Int)        // simulate wind or a hand turning the mount, unknown to the controller
 
 data Init {
   counts_per_turn: CountsPerTurn,  // the encoder's counts in one turn
@@ -29,12 +30,24 @@ data Init {
 } where min <= max, "--min is above --max"
 
 data Move {
-  via: List<Int>,  // pass through this position first; may be repeated
+  via: List<Int>,          // pass through this position first; may be repeated
+  crash_after: Distance?,  // simulate a crash once the mount has traveled this far
 }
+
+data Recover {
+  encoder: Int?,  // simulate this reading in place of the mount's own
+}
+
+type Distance = Int where it >= 0
 
 Options is cli.Cli { folder as "DIR", command as "COMMAND" }
 Init is cli.Cli
-Move is cli.Cli { via as "--via POSITION" }
+
+Move is cli.Cli {
+  via as "--via POSITION", crash_after as "--crash-after COUNTS"
+}
+
+Recover is cli.Cli { encoder as "--encoder READING" }
 
 table Exit     | code: u8 {
   refused      | 1
@@ -71,7 +84,7 @@ fn run(folder: Path, command: Command) fails Failure {
   }
 
   axis = log.axis
-  with Drive = (Mount { folder, axis }) { perform(edit log, command) } catch e {
+  with Drive = mount_for(command, folder, axis) { perform(edit log, folder, command) } catch e {
     fail match e {
       OutsideLimits(outside) => limits_failure(outside, axis)
       WrongHome(wrong) => wrong_home_failure(wrong, axis)
@@ -91,7 +104,15 @@ fn open_journal(folder: Path, command: Command) -> Journal {
   })
 }
 
-fn perform(edit log: Journal, command: Command) {
+fn mount_for(command: Command, folder: Path, axis: Axis) -> Mount {
+  match command {
+    :move(_, move) => Mount { folder, axis, crash_after: move.crash_after }
+    :recover(recover) => Mount { folder, axis, forced_reading: recover.encoder }
+    :init(_) | :home(_) | :push(_) => Mount { folder, axis }
+  }
+}
+
+fn perform(edit log: Journal, folder: Path, command: Command) {
   match command {
     :init(_) => Console.print("journal started; home the mount before moving it")
     :home(position) => {
@@ -102,7 +123,14 @@ fn perform(edit log: Journal, command: Command) {
       controller.move(edit log, move.via, target)
       print_position(log.axis, target)
     }
-    :recover => {
+    :push(counts) => {
+      position = Mount { folder, axis: log.axis }.turn_by(counts) catch e {
+        fail DriveFault.failed("{e}")
+      }
+
+      Console.print("the mount is really at {position}")
+    }
+    :recover(_) => {
       found = log.latest
       position = controller.recover(edit log)
       Console.print("journal {describe(found)}")
@@ -153,7 +181,7 @@ fn homing_failure(reason: NeedsHoming) -> Failure {
     :not_homed => "the position isn't known"
     :disagreement(
       expected, reading, is_journaled,
-    ) => "the encoder reads {reading}, which no one allowed position within half a turn of {expected} fits"
+    ) => "the encoder reads {reading}, which doesn't single out an allowed position within half a turn of {expected}"
       + if is_journaled { "" } else { ", and the journal couldn't record that" }
   }
 

@@ -49,6 +49,7 @@ test "a new mount has to be homed where the encoder agrees" with scenarios {
     expect run_command(init).stdout == "journal started; home the mount before moving it\n"
     expect run_command("az move 1") == failed(3, "manual homing needed: the position isn't known")
     expect run_command("az home 5") == failed(1, "the encoder reads 0, but at 5 it would read 5")
+    expect run_command("az push 360") == printed("the mount is really at 360")
     expect run_command("az home 360") == printed("position 360 (turn 1, encoder 0)")
   })
 }
@@ -68,5 +69,69 @@ test "a mount that can't be read is a fault of the drive" with scenarios {
     write_file("az/simulated-mount", "north")
     expect run_command("az move 1")
       == failed(4, "the drive failed: simulated-mount doesn't hold a number")
+  })
+}
+
+test "a crash partway through a long slew is recovered on the right turn" with scenarios {
+  with_mount(() => {
+    expect run_command("az move 500 --crash-after 400")
+      == failed(5, "simulated crash, with the mount really at 400")
+    expect run_command("az recover") == printed(
+      "journal ends in a leg from 360 to 450, of a move to 500\nposition 400 (turn 1, encoder 40)"
+    )
+    expect true_position() == 400  // The move isn't resumed.
+  })
+}
+
+test "a crash at the start, middle or end of any leg is recovered" with scenarios {
+  travel = each(0, 1, 89, 90, 91, 180, 359, 360, 361, 539, 540)
+  direction = each(1, -1)
+  with_mount(() => {
+    expect run_command("az move {540 * direction} --crash-after {travel}").exit_code == 5
+    expect true_position() == travel * direction
+    expect run_command("az recover").stdout.contains("position {travel * direction} (")
+    expect run_command("az move 7").exit_code == 0 and true_position() == 7
+  })
+}
+
+test "a move that ends before its crash is due finishes" with scenarios {
+  with_mount(() => {
+    expect run_command("az move 100 --crash-after 101").exit_code == 0
+  })
+}
+
+test "a mount that's blown past its limit needs homing" with scenarios {
+  with_mount(() => {
+    expect run_command("az move 530").exit_code == 0
+    expect run_command("az push 20").exit_code == 0
+    expect run_command("az move 0") == failed(
+      3,
+      "manual homing needed: the encoder reads 190, which doesn't single out an allowed position within half a turn of 530",
+    )
+
+    expect run_command("az push -20").exit_code == 0
+    expect run_command("az move 0").exit_code == 3 and true_position() == 530
+    expect run_command("az home 530").exit_code == 0
+    expect run_command("az move 0").exit_code == 0 and true_position() == 0
+  })
+}
+
+test "a simulated reading is treated as a real one" with scenarios {
+  with_mount(() => {
+    expect run_command("az recover --encoder 350")
+      == printed("journal ends with homing at 0\nposition -10 (turn -1, encoder 350)")
+    expect run_command("az recover --encoder 360")
+      == failed(4, "the encoder gave 360, which isn't within one turn")
+    expect run_command("az recover --encoder 170").exit_code == 3
+    expect run_command("az recover").exit_code == 3
+  })
+}
+
+test "the simulated mount can't be pushed out of range" with scenarios {
+  with_mount(() => {
+    expect run_command("az push 1").exit_code == 0
+    expect run_command("az push {each(Int.max_value(), Int.min_value())}")
+      == failed(4, "the drive failed: the simulated mount can't turn that far")
+    expect true_position() == 1
   })
 }

@@ -26,5 +26,13 @@ expect_exit 1 "$PROGRAM" az move 541
 expect_exit 0 "$PROGRAM" az recover
 expect_text out 'position 500 (turn 1, encoder 140)'
 
+expect_exit 5 "$PROGRAM" az move -500 --crash-after 700
+expect_exit 0 "$PROGRAM" az push -30
+expect_exit 0 "$PROGRAM" az recover
+expect_text out 'position -230 (turn -1, encoder 130)'
+
+expect_exit 3 "$PROGRAM" az recover --encoder 310
+expect_text err 'manual homing needed'
+
 expect_exit 0 "$PROGRAM" --help
 expect_text out usage
