@@ -1,7 +1,7 @@
 // The mount's controller, which is the only code that talks to both the journal and the drive.
 // It keeps no position of its own. Each action works that out from the journal and the encoder.
 import axis/axis { Axis, Position }
-import axis/slew { Leg }
+import axis/slew { Leg, Way }
 import journal/journal { Entry, Journal }
 
 pub port Drive {
@@ -25,6 +25,7 @@ pub type DriveFault =
   | missed(leg: Leg, stopped_at: Position)
 
 pub data WrongHome { position: Int, reading: Int }
+pub data NotABearing {}
 
 fn read_encoder(axis: Axis) -> Int {
   claim if succeeds {
@@ -132,6 +133,15 @@ pub fn move(edit journal: Journal, waypoints: [Int], target: Int) {
       if position != leg.to { fail DriveFault.missed(leg, position) }
     }
   }
+}
+
+// Turns to face `bearing`, an angle within one turn, and returns the new position.
+pub fn point(edit journal: Journal, bearing: Int, way: Way) -> Position {
+  if not journal.axis.is_reading(bearing) { fail NotABearing {} }
+  position = recover(edit journal)
+  target = slew.target_for(journal.axis, position, bearing, way)
+  move(edit journal, [], target)
+  target
 }
 
 // After a failure the leg stays open in the journal, just as it does after a crash.

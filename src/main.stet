@@ -7,9 +7,9 @@ import error
 import io
 import system
 import axis/axis { Axis, CountsPerTurn, Position }
-import axis/slew { OutsideLimits }
+import axis/slew { OutsideLimits, Way }
 import journal/journal { Journal, OpenError }
-import ./controller { Drive, DriveFault, NeedsHoming, WrongHome }
+import ./controller { Drive, DriveFault, NeedsHoming, NotABearing, WrongHome }
 import ./simulator { Mount }
 
 // Journals the azimuth moves of a simulated antenna mount, and recovers its position after a crash.
@@ -17,11 +17,12 @@ import ./simulator { Mount }
 data Options { folder: cli.File, command: Command }
 
 type Command =
-  | init(Init)               // start a journal
-  | home(position: Int)      // say where the mount really is, with its whole turns
+  | init(Init)  // start a journal
+  | home(position: Int)  // say where the mount really is, with its whole turns
   | move(target: Int, Move)  // slew to an unwrapped position
-  | recover(Recover)         // work out the position from the journal and the encoder
-  | push(counts: Int)        // simulate wind or a hand turning the mount, unknown to the controller
+  | point(bearing: Int, Point)  // slew to an angle within one turn
+  | recover(Recover)  // work out the position from the journal and the encoder
+  | push(counts: Int)  // simulate wind or a hand turning the mount, unknown to the controller
 
 data Init {
   counts_per_turn: CountsPerTurn,  // the encoder's counts in one turn
@@ -31,6 +32,11 @@ data Init {
 
 data Move {
   via: List<Int>,          // pass through this position first; may be repeated
+  crash_after: Distance?,  // simulate a crash once the mount has traveled this far
+}
+
+data Point {
+  way: Way = :shortest,    // which way to turn
   crash_after: Distance?,  // simulate a crash once the mount has traveled this far
 }
 
@@ -47,6 +53,7 @@ Move is cli.Cli {
   via as "--via POSITION", crash_after as "--crash-after COUNTS"
 }
 
+Point is cli.Cli { way as "--way", crash_after as "--crash-after COUNTS" }
 Recover is cli.Cli { encoder as "--encoder READING" }
 
 table Exit     | code: u8 {
@@ -88,6 +95,10 @@ fn run(folder: Path, command: Command) fails Failure {
     fail match e {
       OutsideLimits(outside) => limits_failure(outside, axis)
       WrongHome(wrong) => wrong_home_failure(wrong, axis)
+      NotABearing(_) => Failure {
+        exit: :wrong_usage,
+        message: "a bearing is from 0 to {axis.counts_per_turn - 1}",
+      }
       NeedsHoming(reason) => homing_failure(reason)
       DriveFault(fault) => drive_failure(fault)
       error.Error(reason) => journal_failure(reason)
@@ -107,6 +118,7 @@ fn open_journal(folder: Path, command: Command) -> Journal {
 fn mount_for(command: Command, folder: Path, axis: Axis) -> Mount {
   match command {
     :move(_, move) => Mount { folder, axis, crash_after: move.crash_after }
+    :point(_, point) => Mount { folder, axis, crash_after: point.crash_after }
     :recover(recover) => Mount { folder, axis, forced_reading: recover.encoder }
     :init(_) | :home(_) | :push(_) => Mount { folder, axis }
   }
@@ -122,6 +134,10 @@ fn perform(edit log: Journal, folder: Path, command: Command) {
     :move(target, move) => {
       controller.move(edit log, move.via, target)
       print_position(log.axis, target)
+    }
+    :point(bearing, point) => {
+      position = controller.point(edit log, bearing, point.way)
+      print_position(log.axis, position)
     }
     :push(counts) => {
       position = Mount { folder, axis: log.axis }.turn_by(counts) catch e {

@@ -69,3 +69,32 @@ pub fn route(axis: Axis, waypoints: [Int], target: Int) -> List<Position> fails 
   stops.push(target)
   stops
 }
+
+// Which way to turn to a bearing. Half a turn is as short either way, and goes clockwise.
+pub type Way = shortest | cw | ccw
+
+// Returns where the mount first faces `bearing`, an angle within one turn, if it turns this way.
+pub fn target_for(axis: Axis, from: Position, bearing: Int, way: Way) -> Position
+    fails OutsideLimits {
+  require axis.is_reading(bearing)
+
+  claim if succeeds { axis.allows(result) and axis.reading_at(result) == bearing }
+  claim if succeeds {
+    match way {
+      :shortest => -axis.counts_per_turn < 2 * (result - from) <= axis.counts_per_turn
+      :cw => 0 <= result - from < axis.counts_per_turn
+      :ccw => 0 <= from - result < axis.counts_per_turn
+    }
+  }
+
+  clockwise = (bearing - from).floor_mod(axis.counts_per_turn)
+  goes_clockwise = match way {
+    :shortest => 2 * clockwise <= axis.counts_per_turn
+    :cw => true
+    :ccw => clockwise == 0
+  }
+
+  target = from + if goes_clockwise { clockwise } else { clockwise - axis.counts_per_turn }
+  if not axis.allows(target) { fail OutsideLimits.path(target) }
+  target
+}

@@ -26,3 +26,16 @@ test "a target outside the limits is refused" {
 test "a path that leaves the limits is refused, though its target is allowed" {
   expect route(degrees, [100, 541], 0) fails OutsideLimits.path(541)
 }
+
+test "a bearing is reached the way that was asked for" {
+  expect target_for(degrees, 350, 10, each(:shortest, :cw)) == 370
+  expect target_for(degrees, 350, 10, :ccw) == 10
+  expect target_for(degrees, -350, 350, each(:shortest, :ccw)) == -370
+  expect target_for(degrees, 0, 180, :shortest) == 180
+  expect target_for(degrees, 400, 40, each(Way.all)) == 400
+}
+
+test "a bearing is refused if that way passes a limit, though the other way is open" {
+  expect target_for(degrees, 500, 200, each(:shortest, :cw)) fails OutsideLimits.path(560)
+  expect target_for(degrees, 500, 200, :ccw) == 200
+}
