@@ -1,5 +1,7 @@
 // These tests run the real main on a simulated machine.
-import server/scenarios { CommandResult, read_file, run_command, write_file }
+import server/scenarios {
+  CommandResult, check_concurrent, power_loss, read_file, read_file_bytes, run_command, write_file,
+}
 
 const init = "az init --counts-per-turn 360 --min -540 --max 540"
 
@@ -148,5 +150,134 @@ test "pointing is refused the way that passes a limit, and allowed the other way
     expect run_command("az point 200 --way ccw --crash-after 100").exit_code == 5
     expect run_command("az point 200 --way ccw") == printed("position 200 (turn 0, encoder 200)")
     expect true_position() == 200
+  })
+}
+
+fn recovers_true_position() -> Bool {
+  recovery = run_command("az recover")
+  recovery.exit_code == 0 and recovery.stdout.contains("\nposition {true_position()} (")
+}
+
+test "whatever fails during a slew, the restart finds the true position" with scenarios {
+  with_mount(() => {
+    simulate(() => { _ = run_command("az move 400 --via -20") })
+    expect recovers_true_position()
+    expect run_command("az move -100").exit_code == 0 and true_position() == -100
+  })
+}
+
+test "whatever fails during a recovery, the next one finds the true position" with scenarios {
+  with_mount(() => {
+    expect run_command("az move 500 --crash-after 400").exit_code == 5
+    simulate(() => { _ = run_command("az recover") })
+    expect true_position() == 400 and recovers_true_position()
+  })
+}
+
+// These two don't use check_all_or_nothing, which would take the log's notice that it has trimmed a
+// torn write for a change of state.
+test "whatever fails, a journal is started completely or not at all" with scenarios {
+  scenarios.run(main, autostart: false, () => {
+    first_try = simulate(() => run_command(init))
+    if first_try.exit_code != 0 and run_command("az recover").exit_code == 2 {
+      expect run_command(init).exit_code == 0
+    }
+
+    power_loss()
+    expect run_command("az recover").exit_code == 3
+    expect run_command("az home 0").exit_code == 0
+  })
+}
+
+test "whatever fails, the mount is homed completely or not at all" with scenarios {
+  scenarios.run(main, autostart: false, () => {
+    expect run_command(init).exit_code == 0
+    first_try = simulate(() => run_command("az home 0"))
+    if first_try.exit_code != 0 and run_command("az recover").exit_code == 3 {
+      expect run_command("az home 0").exit_code == 0
+    }
+
+    power_loss()
+    expect recovers_true_position()
+  })
+}
+
+test "a damaged byte in the journal never brings back a turn that homing corrected" with scenarios {
+  with_mount(() => {
+    expect run_command("az push 360").exit_code == 0
+    expect run_command("az home 360").exit_code == 0
+    power_loss()
+
+    names = ["az/journal.0", "az/journal.1"]
+    intact = names.map(name => read_file_bytes(name) else panic("the log has two files"))
+    for file, contents in intact {
+      // The zeros at the end are only reserved space.
+      for at in 0..=(contents.find_last_where(byte => byte != 0) else 0) {
+        var damaged = copy contents
+        damaged[at] ^= 1
+        for other, name in names {
+          write_file(name, if other == file { damaged } else { intact[other] })
+        }
+
+        recovery = run_command("az recover")
+        expect recovery.exit_code is 3 | 4 or recovery.stdout.contains("\nposition 360 (")
+      }
+    }
+  })
+}
+
+table Concurrent | arguments: Str {
+  move_out       | "az move 100"
+  move_back      | "az move -10"
+  push           | "az push 30"
+  recover        | "az recover"
+}
+
+test "two commands at once act as if one ran after the other" (
+  first: Concurrent,
+  second: Concurrent,
+) with scenarios {
+  with_mount(() => {
+    // `recover` can't serve as the read, because it journals what it finds.
+    check_concurrent(first.arguments, second.arguments, reads: ["az push 0"], busy: ["another"])
+    expect recovers_true_position()
+  })
+}
+
+type Angle = Int where -600 <= it <= 600
+type Gust = Int where -135 < it < 135
+type Step = move(Angle) | crash(target: Angle, after: u8, gust: Gust)
+
+// The model is just the true position. A gust turns the mount while the controller is down.
+test "matches a simple model" (steps: List<Step>) with scenarios {
+  with_mount(() => {
+    var position = 0
+    for step in steps {
+      (target, crash_after, gust) = match step {
+        :move(to) => (to, 2_000, 0)
+        :crash(to, after, counts) => (to, 3 * Int(after), counts)
+      }
+
+      exit_code = run_command("az move {target} --crash-after {crash_after}").exit_code
+      if target.abs() > 540 {
+        expect exit_code == 1
+      } else if target == position or crash_after > (target - position).abs() {
+        expect exit_code == 0
+        position = target
+      } else {
+        expect exit_code == 5
+        position += crash_after * (target - position).sign()
+      }
+
+      expect run_command("az push {gust}").exit_code == 0
+      position += gust
+      expect true_position() == position
+      if position.abs() > 540 {
+        expect run_command("az recover").exit_code == 3
+        return
+      }
+
+      expect recovers_true_position()
+    }
   })
 }
