@@ -51,6 +51,19 @@ pub fn recover(edit journal: Journal) -> Position {
 
   claim if succeeds { journal.latest.expected() == result }
 
+  // If a crash stopped the mount anywhere on the journal's open leg, the answer is never a turn
+  // out.
+  claim every stop: Position {
+    if succeeds
+        and (old journal.latest) is :started(leg, _)
+        and leg.is_safe(journal.axis)
+        and leg.passes(stop)
+        and last Drive.read_encoder returned :reads(reading)
+        and reading == journal.axis.reading_at(stop) {
+      result == stop
+    }
+  }
+
   // Only homing can make a lost position known again.
   claim if (old journal.latest).expected() is none {
     fails and journal.latest == old journal.latest

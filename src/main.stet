@@ -12,6 +12,11 @@ import journal/journal { Journal, OpenError }
 import ./controller { Drive, DriveFault, NeedsHoming, NotABearing, WrongHome }
 import ./simulator { Mount }
 
+// There's no way to the drive but `move`, whose claims say what it may send, and no way into the
+// journal but through the controller.
+claim never uses Drive.send except [controller.move]
+claim never uses Journal.append except [controller.move, controller.recover, controller.home]
+
 // Journals the azimuth moves of a simulated antenna mount, and recovers its position after a crash.
 // Angles are in encoder counts, and clockwise is positive.
 data Options { folder: cli.File, command: Command }

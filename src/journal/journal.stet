@@ -20,6 +20,8 @@ pub Entry is Bytes { is_saved = true }
 
 // Returns where the mount should be if this is the latest entry, or none if it has to be homed.
 pub fn Entry.expected(self) -> Position? {
+  claim (result is none) == (self is :configured(_) | :lost)
+
   match self {
     :homed(at) | :completed(at) | :recovered(at) => at
     :started(leg, _) => leg.middle()
