@@ -36,7 +36,7 @@ data Init {
 } where min <= max, "--min is above --max"
 
 data Move {
-  via: List<Int>,          // pass through this position first; may be repeated
+  via: List<Int>,          // pass through this position first
   crash_after: Distance?,  // simulate a crash once the mount has traveled this far
 }
 
@@ -221,5 +221,12 @@ fn drive_failure(fault: DriveFault) -> Failure {
 }
 
 fn journal_failure(reason: error.Error) -> Failure {
-  Failure { exit: :fault, message: reason.operator_message() }
+  // The log's own message advises restoring a backup, but an old journal may be whole turns out.
+  message = if reason.cause is :damaged {
+    "the journal is damaged; move its files aside, run init, and home the mount"
+  } else {
+    reason.operator_message()
+  }
+
+  Failure { exit: :fault, message }
 }

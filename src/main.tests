@@ -1,6 +1,7 @@
 // These tests run the real main on a simulated machine.
 import server/scenarios {
-  CommandResult, check_concurrent, power_loss, read_file, read_file_bytes, run_command, write_file,
+  CommandResult, check_concurrent, power_loss, read_file, read_file_bytes, remove_file, run_command,
+  write_file,
 }
 
 const init = "az init --counts-per-turn 360 --min -540 --max 540"
@@ -223,6 +224,20 @@ test "a damaged byte in the journal never brings back a turn that homing correct
         expect recovery.exit_code is 3 | 4 or recovery.stdout.contains("\nposition 360 (")
       }
     }
+  })
+}
+
+test "a damaged journal stops the mount until it's replaced and homed" with scenarios {
+  with_mount(() => {
+    expect run_command("az move 400").exit_code == 0
+    for name in ["az/journal.0", "az/journal.1"] { write_file(name, "garbage") }
+    expect run_command("az move 0")
+      == failed(4, "the journal is damaged; move its files aside, run init, and home the mount")
+
+    for name in ["az/journal.0", "az/journal.1"] { remove_file(name) }
+    expect run_command(init).exit_code == 0
+    expect run_command("az home 400").exit_code == 0
+    expect true_position() == 400 and recovers_true_position()
   })
 }
 
