@@ -23,3 +23,24 @@
 4. The mount is never sent outside the cable wrap limits. A move whose target or path is outside
    them is refused before any of it is made.
 5. Once the journal and the encoder disagree, nothing moves until an operator homes the mount.
+
+## Other rules
+
+- The mount may stand exactly on a limit. Past one, even by a count, it needs homing, and it has to
+  be turned back inside by hand first.
+- While a leg is open, the journal expects the middle of that leg. Otherwise it expects the last
+  position that it recorded.
+- The drive is taken to be standing still whenever the controller starts.
+- An interrupted move isn't resumed.
+- Every recovery that finds the mount somewhere new is journaled, even from a simulated reading, so
+  small drifts don't add up.
+- A leg that doesn't end exactly where it was sent ends the move. The mount doesn't need homing.
+- Homing that's interrupted may leave the mount needing to be homed, even if it didn't before.
+- `point` goes clockwise when both ways are as short. It never falls back on the other way, and
+  doesn't move if the mount already faces the bearing.
+- A command that finds another one running fails, and doesn't wait.
+- A damaged journal stops every command until its files are moved aside and `init` is run again.
+- An axis can't be changed after `init`. A turn is at least 4 counts, and neither a turn nor a limit
+  can be more than 10^18 counts.
+- The journal isn't a full history: it's cut back to its latest entry after about 64 KB.
+- The simulated mount starts at 0, and its true position is in DIR/simulated-mount.
