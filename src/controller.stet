@@ -1,5 +1,6 @@
 // The mount's controller, which is the only code that talks to both the journal and the drive.
 // It keeps no position of its own. Each action works that out from the journal and the encoder.
+import error
 import axis/axis { Axis, Position }
 import axis/slew { Leg, Way }
 import journal/journal { Entry, Journal }
@@ -40,6 +41,13 @@ fn read_encoder(axis: Axis) -> Int {
   }
 }
 
+// Whether the encoder has answered every time, with the reading that it has at `position`.
+spec fn encoder_shows(axis: Axis, position: Int) -> Bool {
+  every Drive.read_encoder returned answer {
+    answer is :reads(reading) and reading == position.floor_mod(axis.counts_per_turn)
+  }
+}
+
 // Returns the mount's position, and journals it if it's news, so that small drifts don't add up.
 pub fn recover(edit journal: Journal) -> Position {
   claim journal.axis == old journal.axis
@@ -51,16 +59,20 @@ pub fn recover(edit journal: Journal) -> Position {
 
   claim if succeeds { journal.latest.expected() == result }
 
-  // If a crash stopped the mount anywhere on the journal's open leg, the answer is never a turn
-  // out.
+  // Wherever a crash left the mount, it's found there. Only a failing disk can prevent that.
   claim every stop: Position {
-    if succeeds
-        and (old journal.latest) is :started(leg, _)
-        and leg.is_safe(journal.axis)
-        and leg.passes(stop)
-        and last Drive.read_encoder returned :reads(reading)
-        and reading == journal.axis.reading_at(stop) {
-      result == stop
+    if (old journal.latest).covers(journal.axis, stop) and encoder_shows(journal.axis, stop) {
+      if succeeds { result == stop } else { fails error.Error and Journal.append failed _ }
+    }
+  }
+
+  // That stays so after a crash or a failure in the recovery itself.
+  claim before Journal.append(_, entry) {
+    every stop: Position {
+      if (old journal).latest.covers((old journal).axis, stop)
+          and encoder_shows((old journal).axis, stop) {
+        entry.covers((old journal).axis, stop)
+      }
     }
   }
 

@@ -21,11 +21,25 @@ pub Entry is Bytes { is_saved = true }
 // Returns where the mount should be if this is the latest entry, or none if it has to be homed.
 pub fn Entry.expected(self) -> Position? {
   claim (result is none) == (self is :configured(_) | :lost)
+  claim if self is :homed(at) | :completed(at) | :recovered(at) { result == at }
+  claim if self is :started(leg, _) {
+    result is some(middle) and -1 <= 2 * middle - (leg.from + leg.to) <= 1
+  }
 
   match self {
     :homed(at) | :completed(at) | :recovered(at) => at
     :started(leg, _) => leg.middle()
     :configured(_) | :lost => none
+  }
+}
+
+// Whether a crash can leave the mount at `position` while this is the latest entry, provided that
+// only the drive has turned it.
+pub spec fn Entry.covers(self, axis: Axis, position: Int) -> Bool {
+  match self {
+    :homed(at) | :completed(at) | :recovered(at) => position == at and axis.min <= at <= axis.max
+    :started(leg, _) => leg.is_safe(axis) and leg.passes(position)
+    :configured(_) | :lost => false
   }
 }
 
