@@ -81,12 +81,30 @@ pub fn recover(edit journal: Journal) -> Position {
     fails and journal.latest == old journal.latest
   }
 
-  claim if fails NeedsHoming.disagreement(_, _, true) { journal.latest is :lost }
+  // A reading that fits no allowed position, or two, is always reported as a disagreement.
+  claim if (old journal.latest).expected() is some(expected)
+      and last Drive.read_encoder returned :reads(reading)
+      and journal.axis.is_reading(reading) {
+    (journal.axis.unwrap(expected, reading) is none) == fails NeedsHoming.disagreement(_, _, _)
+  }
+
+  // A disagreement goes unjournaled only if the disk refuses that very entry.
+  claim if fails NeedsHoming.disagreement(_, _, is_journaled) {
+    if is_journaled {
+      journal.latest is :lost and any Journal.append(_, entry) returned _ { entry is :lost }
+    } else {
+      any Journal.append(_, entry) failed _ { entry is :lost }
+    }
+  }
 
   expected = journal.latest.expected() else fail NeedsHoming.not_homed
   reading = read_encoder(journal.axis)
   position = journal.axis.unwrap(expected, reading) else {
     journal.append(:lost) catch _ { fail NeedsHoming.disagreement(expected, reading, false) }
+
+    // The log drops a damaged last record, so a second copy keeps that from undoing the first. If
+    // this one fails, the disagreement is still journaled.
+    journal.append(:lost) catch _ {}
     fail NeedsHoming.disagreement(expected, reading, true)
   }
 

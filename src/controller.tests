@@ -82,6 +82,14 @@ test "a failing disk doesn't hide a disagreement" {
   expect recover(edit log) fails NeedsHoming.disagreement(0, 180, false)
 }
 
+test "a disagreement is journaled even if its second copy can't be" {
+  var log = homed_at(0)
+  Drive.position = 180
+  Disk.syncs_before_failure = 1
+  expect recover(edit log) fails NeedsHoming.disagreement(0, 180, true)
+  expect log.latest == :lost
+}
+
 test "a faulty encoder changes nothing" {
   var log = homed_at(400)
   Drive.read_encoder.answer_next(each(:reads(360), :reads(-1), :failed("no signal"), :timed_out))

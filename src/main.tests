@@ -203,27 +203,52 @@ test "whatever fails, the mount is homed completely or not at all" with scenario
   })
 }
 
+// Runs `check` once for each byte of the journal, with just that byte damaged.
+fn for_each_damaged_byte(check: fn()) {
+  power_loss()
+  names = ["az/journal.0", "az/journal.1"]
+  intact = names.map(name => read_file_bytes(name) else panic("the log has two files"))
+  for file, contents in intact {
+    // The zeros at the end are only reserved space.
+    for at in 0..=(contents.find_last_where(byte => byte != 0) else 0) {
+      var damaged = copy contents
+      damaged[at] ^= 1
+      for other, name in names {
+        write_file(name, if other == file { damaged } else { intact[other] })
+      }
+
+      check()
+    }
+  }
+}
+
 test "a damaged byte in the journal never brings back a turn that homing corrected" with scenarios {
   with_mount(() => {
     expect run_command("az push 360").exit_code == 0
     expect run_command("az home 360").exit_code == 0
-    power_loss()
+    for_each_damaged_byte(() => {
+      recovery = run_command("az recover")
+      expect recovery.exit_code is 3 | 4 or recovery.stdout.contains("\nposition 360 (")
+    })
+  })
+}
 
-    names = ["az/journal.0", "az/journal.1"]
-    intact = names.map(name => read_file_bytes(name) else panic("the log has two files"))
-    for file, contents in intact {
-      // The zeros at the end are only reserved space.
-      for at in 0..=(contents.find_last_where(byte => byte != 0) else 0) {
-        var damaged = copy contents
-        damaged[at] ^= 1
-        for other, name in names {
-          write_file(name, if other == file { damaged } else { intact[other] })
-        }
+test "a damaged byte in the journal never undoes a disagreement" with scenarios {
+  with_mount(() => {
+    expect run_command("az recover --encoder 180").exit_code == 3
+    for_each_damaged_byte(() => {
+      expect run_command("az move 10").exit_code is 3 | 4 and true_position() == 0
+    })
+  })
+}
 
-        recovery = run_command("az recover")
-        expect recovery.exit_code is 3 | 4 or recovery.stdout.contains("\nposition 360 (")
-      }
-    }
+test "a damaged byte after a crash never puts the mount on the wrong turn" with scenarios {
+  with_mount(() => {
+    expect run_command("az move 500 --crash-after 450").exit_code == 5
+    for_each_damaged_byte(() => {
+      recovery = run_command("az recover")
+      expect recovery.exit_code == 4 or recovery.stdout.contains("\nposition 450 (")
+    })
   })
 }
 
