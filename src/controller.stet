@@ -158,23 +158,90 @@ pub fn move(edit journal: Journal, waypoints: [Int], target: Int) {
       and recover never failed
   }
 
-  claim if succeeds { journal.latest.expected() == target }
+  // It slews to each waypoint in the order given, and then to the target. None is left out, and
+  // each slew starts only once the one before it has arrived.
+  claim never uses Drive.send except [slew_to]
+  claim before slew_to(_, from, stop) {
+    slew_to.calls.size <= waypoints.size
+      and stop == (waypoints.get(slew_to.calls.size) else target)
+      and slew_to never failed
+      and last recover returned from
+  }
 
-  axis = journal.axis
-  stops = slew.route(axis, waypoints, target)
+  claim if succeeds {
+    slew_to.calls.size == waypoints.size + 1
+      and slew_to never failed
+      and journal.latest.expected() == target
+  }
+
+  // An allowed move is never refused. It only fails if the recovery or one of its slews does.
+  claim if fails
+      and journal.axis.allows(target)
+      and waypoints.all(waypoint => journal.axis.allows(waypoint)) {
+    recover failed _ or slew_to failed _
+  }
+
+  stops = slew.route(journal.axis, waypoints, target)
   var position = recover(edit journal)
-  for stop in stops {
-    invariant axis.allows(position) and last recover returned position
+  for index, stop in stops {
+    invariant journal.axis == old journal.axis and journal.axis.allows(position)
+    invariant last recover returned position and journal.latest.expected() == position
+    invariant slew_to.calls.size == index and slew_to never failed and recover never failed
+    invariant index == 0 or position == stops[index - 1]
 
-    while position != stop {
-      invariant axis.allows(position) and last recover returned position
+    slew_to(edit journal, position, stop, target)
+    position = stop
+  }
+}
 
-      leg = slew.next_leg(axis, position, stop)
-      journal.append(:started(leg, target))
-      send(leg)
-      position = recover(edit journal)
-      if position != leg.to { fail DriveFault.missed(leg, position) }
+// Slews straight from `from`, where the mount was just found, to `stop`, on the way to `target`.
+fn slew_to(edit journal: Journal, from: Position, stop: Position, target: Position) {
+  proved require journal.latest.expected() == from
+
+  claim journal.axis == old journal.axis
+
+  // Each leg takes up where the last one ended, and gets closer to `stop` without passing it.
+  claim before Drive.send(leg) {
+    leg.heads_for(stop)
+      and if Drive.send called {
+        last Drive.send(previous) returned :stopped and leg.from == previous.to
+      } else {
+        leg.from == from
+      }
+  }
+
+  claim if from == stop { succeeds and recover never called }
+  claim if succeeds and from != stop {
+    last Drive.send(leg) returned :stopped and leg.to == stop and last recover returned stop
+  }
+
+  claim if succeeds { journal.latest.expected() == stop and recover never failed }
+
+  // It only gives up if the disk or the drive fails, or the mount isn't where it was sent.
+  claim if fails {
+    Journal.append failed _
+      or recover failed _
+      or last Drive.send returned answer and answer is not :stopped
+      or last Drive.send(leg) returned _ and last recover returned found and found != leg.to
+  }
+
+  var position = from
+  while position != stop {
+    invariant journal.axis == old journal.axis and journal.latest.expected() == position
+    invariant recover never failed
+    invariant if Drive.send called {
+      last Drive.send(previous) returned :stopped
+        and previous.to == position
+        and last recover returned position
+    } else {
+      position == from and recover never called
     }
+
+    leg = slew.next_leg(journal.axis, position, stop)
+    journal.append(:started(leg, target))
+    send(leg)
+    position = recover(edit journal)
+    if position != leg.to { fail DriveFault.missed(leg, position) }
   }
 }
 

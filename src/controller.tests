@@ -106,6 +106,39 @@ test "a move goes through its waypoints in quarter turns" {
   expect Drive.position == 100 and log.latest == :completed(100)
 }
 
+type Allowed = Int where -540 <= it <= 540
+type Waypoints = List<Allowed> where it.size <= 4
+
+// Adds each count that the mount passes on its way from the end of `path` to `stop`.
+fn walk(edit path: List<Int>, stop: Int) {
+  var position = path.last() else panic("a path has a start")
+  while position != stop {
+    position += (stop - position).sign()
+    path.push(position)
+  }
+}
+
+test "the mount's path is the straight one through its waypoints, count by count" (
+  start: Allowed,
+  waypoints: Waypoints,
+  target: Allowed,
+) {
+  var log = homed_at(start)
+  move(edit log, waypoints.map(waypoint => Int(waypoint)), target)
+
+  var wanted: List<Int> = [start], driven: List<Int> = [start]
+  for stop in waypoints + [target] { walk(edit wanted, stop) }
+  for end in leg_ends() { walk(edit driven, end) }
+  expect driven == wanted and Drive.position == target
+}
+
+test "a jam on the way to a waypoint ends the whole move" {
+  var log = homed_at(0)
+  Drive.jams_at = 50
+  expect move(edit log, [80], -100) fails DriveFault.missed(Leg { from: 0, to: 80 }, 50)
+  expect leg_ends() == [80]
+}
+
 test "a move starts from where the mount has drifted to" {
   var log = homed_at(350)
   Drive.position = 370

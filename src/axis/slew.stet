@@ -13,6 +13,9 @@ pub spec fn Leg.passes(self, position: Int) -> Bool {
   min(@from, @to) <= position <= max(@from, @to)
 }
 
+// Whether the leg ends closer to `stop` than it starts, and doesn't pass it.
+pub spec fn Leg.heads_for(self, stop: Int) -> Bool { @from < @to <= stop or stop <= @to < @from }
+
 // Whether the leg is short enough to recover from, and stays inside the limits all the way.
 pub spec fn Leg.is_safe(self, axis: Axis) -> Bool {
   axis.min <= @from <= axis.max
