@@ -141,15 +141,6 @@ pub fn home(edit journal: Journal, position: Int) {
 
 // Slews through each waypoint to `target`. The whole route is checked before any of it is sent.
 pub fn move(edit journal: Journal, waypoints: [Int], target: Int) {
-  // The latest entry that was synced is the one for this very leg.
-  claim before Drive.send(leg) {
-    last Journal.append(_, entry) returned _ and entry is :started(started, _) and started == leg
-  }
-
-  // Each leg starts where the mount was just found, and can't take it outside the limits.
-  claim before Drive.send(leg) { last recover returned found and found == leg.from }
-  claim before Drive.send(leg) { leg.is_safe((old journal).axis) }
-
   // Nothing at all is sent for a route that leaves the limits, or for a mount that needs homing.
   claim before Drive.send(_) {
     (old journal).axis.allows(target)
@@ -197,8 +188,27 @@ pub fn move(edit journal: Journal, waypoints: [Int], target: Int) {
 // Slews straight from `from`, where the mount was just found, to `stop`, on the way to `target`.
 fn slew_to(edit journal: Journal, from: Position, stop: Position, target: Position) {
   proved require journal.latest.expected() == from
+  proved require journal.axis.allows(from) and journal.axis.allows(stop)
 
   claim journal.axis == old journal.axis
+
+  // The latest entry that was synced is the one for this very leg.
+  claim before Drive.send(leg) {
+    last Journal.append(_, entry) returned _ and entry is :started(started, _) and started == leg
+  }
+
+  // No leg is too long to recover from, or can take the mount outside the limits.
+  claim before Drive.send(leg) { leg.is_safe((old journal).axis) }
+
+  // Each leg starts where the mount was just found.
+  claim before Drive.send(leg) {
+    recover never failed
+      and if recover called {
+        last recover returned found and found == leg.from
+      } else {
+        leg.from == from
+      }
+  }
 
   // Each leg takes up where the last one ended, and gets closer to `stop` without passing it.
   claim before Drive.send(leg) {
@@ -247,10 +257,43 @@ fn slew_to(edit journal: Journal, from: Position, stop: Position, target: Positi
 
 // Turns to face `bearing`, an angle within one turn, and returns the new position.
 pub fn point(edit journal: Journal, bearing: Int, way: Way) -> Position {
+  // It makes one slew, from where the mount was found to where it first faces the bearing.
+  claim never uses Drive.send except [slew_to]
+  claim slew_to.calls.size <= 1
+  claim before slew_to(_, from, stop) {
+    last recover returned from
+      and (old journal).axis.reading_at(stop) == bearing
+      and way.allows_turn((old journal).axis, stop - from)
+  }
+
+  // Every leg turns the way that was asked for.
+  claim before Drive.send(leg) { way.allows_turn((old journal).axis, leg.to - leg.from) }
+
+  claim if succeeds {
+    last slew_to(_, _, stop) returned _
+      and stop == result
+      and journal.latest.expected() == result
+      and journal.axis.reading_at(result) == bearing
+  }
+
+  // It refuses nothing that `target_for` allows.
+  claim if fails and journal.axis.is_reading(bearing) {
+    recover failed _ or slew.target_for failed _ or slew_to failed _
+  }
+
+  claim before slew.target_for(axis, from, to_face, turning) {
+    axis == (old journal).axis
+      and last recover returned from
+      and to_face == bearing
+      and turning == way
+  }
+
   if not journal.axis.is_reading(bearing) { fail NotABearing {} }
   position = recover(edit journal)
   target = slew.target_for(journal.axis, position, bearing, way)
-  move(edit journal, [], target)
+
+  // `move` would read the encoder again, and a different reading could reverse a short turn.
+  slew_to(edit journal, position, target, target)
   target
 }
 

@@ -210,3 +210,20 @@ test "a drive that fails leaves its leg open, to be recovered later" {
   Drive.position = 420
   expect recover(edit log) == 420
 }
+
+test "pointing never turns the wrong way, even if the encoder's last count flickers" {
+  var log = homed_at(0)
+  (way, bearing, flicker) = each((Way.cw, 1, 2), (Way.ccw, 359, 358))
+  Drive.read_encoder.answer_next(:reads(0))
+  Drive.read_encoder.answer_next(:reads(flicker))
+  _ = point(edit log, bearing, way) catch _ { 0 }
+  expect leg_ends().size == 1
+  expect before Drive.send(leg) { (leg.to > leg.from) == (way == :cw) }
+}
+
+test "pointing at the bearing that the mount faces sends nothing, even if the encoder flickers" {
+  var log = homed_at(400)
+  Drive.read_encoder.answer_next(:reads(41))
+  expect point(edit log, 41, each(Way.all)) == 401
+  expect Drive.send never called
+}

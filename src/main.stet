@@ -12,10 +12,15 @@ import journal/journal { Journal, OpenError }
 import ./controller { Drive, DriveFault, NeedsHoming, NotABearing, WrongHome }
 import ./simulator { Mount }
 
-// There's no way to the drive but `move`, whose claims say what it may send, and no way into the
+// Each slew starts where the mount was just found, and none follows a recovery that failed.
+claim before controller.slew_to(_, from) {
+  last controller.recover returned from and controller.recover never failed
+}
+
+// There's no way to the drive but `slew_to`, whose claims say what it may send, and no way into the
 // journal but through the controller.
-claim never uses Drive.send except [controller.move]
-claim never uses Journal.append except [controller.move, controller.recover, controller.home]
+claim never uses Drive.send except [controller.slew_to]
+claim never uses Journal.append except [controller.slew_to, controller.recover, controller.home]
 
 // Journals the azimuth moves of a simulated antenna mount, and recovers its position after a crash.
 // Angles are in encoder counts, and clockwise is positive.

@@ -76,17 +76,29 @@ pub fn route(axis: Axis, waypoints: [Int], target: Int) -> List<Position> fails 
 // Which way to turn to a bearing. Half a turn is as short either way, and goes clockwise.
 pub type Way = shortest | cw | ccw
 
+// Whether turning by `counts` goes this way, and stops short of facing the same bearing twice.
+pub spec fn Way.allows_turn(self, axis: Axis, counts: Int) -> Bool {
+  match self {
+    :shortest => -axis.counts_per_turn < 2 * counts <= axis.counts_per_turn
+    :cw => 0 <= counts < axis.counts_per_turn
+    :ccw => 0 <= -counts < axis.counts_per_turn
+  }
+}
+
 // Returns where the mount first faces `bearing`, an angle within one turn, if it turns this way.
 pub fn target_for(axis: Axis, from: Position, bearing: Int, way: Way) -> Position
     fails OutsideLimits {
   require axis.is_reading(bearing)
 
   claim if succeeds { axis.allows(result) and axis.reading_at(result) == bearing }
-  claim if succeeds {
-    match way {
-      :shortest => -axis.counts_per_turn < 2 * (result - from) <= axis.counts_per_turn
-      :cw => 0 <= result - from < axis.counts_per_turn
-      :ccw => 0 <= from - result < axis.counts_per_turn
+  claim if succeeds { way.allows_turn(axis, result - from) }
+
+  // It only refuses if that position is outside the limits.
+  claim every position: Position {
+    if axis.allows(position)
+        and axis.reading_at(position) == bearing
+        and way.allows_turn(axis, position - from) {
+      succeeds and result == position
     }
   }
 
