@@ -57,7 +57,7 @@ pub fn recover(edit journal: Journal) -> Position {
       and journal.axis.agrees(result, expected, reading)
   }
 
-  claim if succeeds { journal.latest.expected() == result }
+  claim if succeeds { journal.latest.says_at(result) }
 
   // Wherever a crash left the mount, it's found there. Only a failing disk can prevent that.
   claim every stop: Position {
@@ -78,8 +78,10 @@ pub fn recover(edit journal: Journal) -> Position {
 
   // Only homing can make a lost position known again.
   claim if (old journal.latest).expected() is none {
-    fails and journal.latest == old journal.latest
+    fails NeedsHoming.not_homed and journal.latest == old journal.latest
   }
+
+  claim before Journal.append(_, entry) { entry is not :homed(_) }
 
   // A reading that fits no allowed position, or two, is always reported as a disagreement.
   claim if (old journal.latest).expected() is some(expected)
@@ -124,10 +126,22 @@ fn entry_for(position: Position, latest: Entry) -> Entry? {
 // Takes an operator's word for the whole turns, if the limits and the encoder allow `position`.
 pub fn home(edit journal: Journal, position: Int) {
   claim if succeeds {
-    journal.latest.expected() == position
+    journal.latest.says_at(position)
       and journal.axis.allows(position)
       and last Drive.read_encoder returned :reads(reading)
       and journal.axis.reading_at(position) == reading
+  }
+
+  // Nothing is journaled for a position that's refused, and one that fits is never refused.
+  claim before Journal.append(_, entry) {
+    (old journal).axis.allows(position)
+      and encoder_shows((old journal).axis, position)
+      and Drive.read_encoder called
+      and (entry is :lost or entry.says_at(position))
+  }
+
+  claim if fails and journal.axis.allows(position) and encoder_shows(journal.axis, position) {
+    Journal.append failed _
   }
 
   if not journal.axis.allows(position) { fail slew.OutsideLimits.target(position) }
@@ -162,7 +176,7 @@ pub fn move(edit journal: Journal, waypoints: [Int], target: Int) {
   claim if succeeds {
     slew_to.calls.size == waypoints.size + 1
       and slew_to never failed
-      and journal.latest.expected() == target
+      and journal.latest.says_at(target)
   }
 
   // An allowed move is never refused. It only fails if the recovery or one of its slews does.
@@ -176,7 +190,7 @@ pub fn move(edit journal: Journal, waypoints: [Int], target: Int) {
   var position = recover(edit journal)
   for index, stop in stops {
     invariant journal.axis == old journal.axis and journal.axis.allows(position)
-    invariant last recover returned position and journal.latest.expected() == position
+    invariant last recover returned position and journal.latest.says_at(position)
     invariant slew_to.calls.size == index and slew_to never failed and recover never failed
     invariant index == 0 or position == stops[index - 1]
 
@@ -187,7 +201,7 @@ pub fn move(edit journal: Journal, waypoints: [Int], target: Int) {
 
 // Slews straight from `from`, where the mount was just found, to `stop`, on the way to `target`.
 fn slew_to(edit journal: Journal, from: Position, stop: Position, target: Position) {
-  proved require journal.latest.expected() == from
+  proved require journal.latest.says_at(from)
   proved require journal.axis.allows(from) and journal.axis.allows(stop)
 
   claim journal.axis == old journal.axis
@@ -196,6 +210,8 @@ fn slew_to(edit journal: Journal, from: Position, stop: Position, target: Positi
   claim before Drive.send(leg) {
     last Journal.append(_, entry) returned _ and entry is :started(started, _) and started == leg
   }
+
+  claim before Journal.append(_, entry) { entry is not :homed(_) }
 
   // No leg is too long to recover from, or can take the mount outside the limits.
   claim before Drive.send(leg) { leg.is_safe((old journal).axis) }
@@ -225,7 +241,7 @@ fn slew_to(edit journal: Journal, from: Position, stop: Position, target: Positi
     last Drive.send(leg) returned :stopped and leg.to == stop and last recover returned stop
   }
 
-  claim if succeeds { journal.latest.expected() == stop and recover never failed }
+  claim if succeeds { journal.latest.says_at(stop) and recover never failed }
 
   // It only gives up if the disk or the drive fails, or the mount isn't where it was sent.
   claim if fails {
@@ -237,7 +253,7 @@ fn slew_to(edit journal: Journal, from: Position, stop: Position, target: Positi
 
   var position = from
   while position != stop {
-    invariant journal.axis == old journal.axis and journal.latest.expected() == position
+    invariant journal.axis == old journal.axis and journal.latest.says_at(position)
     invariant recover never failed
     invariant if Drive.send called {
       last Drive.send(previous) returned :stopped
@@ -272,7 +288,7 @@ pub fn point(edit journal: Journal, bearing: Int, way: Way) -> Position {
   claim if succeeds {
     last slew_to(_, _, stop) returned _
       and stop == result
-      and journal.latest.expected() == result
+      and journal.latest.says_at(result)
       and journal.axis.reading_at(result) == bearing
   }
 

@@ -21,6 +21,7 @@ claim before controller.slew_to(_, from) {
 // journal but through the controller.
 claim never uses Drive.send except [controller.slew_to]
 claim never uses Journal.append except [controller.slew_to, controller.recover, controller.home]
+claim never uses controller.home except [perform]
 
 // Journals the azimuth moves of a simulated antenna mount, and recovers its position after a crash.
 // Angles are in encoder counts, and clockwise is positive.
@@ -135,6 +136,16 @@ fn mount_for(command: Command, folder: Path, axis: Axis) -> Mount {
 }
 
 fn perform(edit log: Journal, folder: Path, command: Command) {
+  // The mount is only homed or moved at an operator's word, and just as they gave it.
+  claim before controller.home(_, position) { command is :home(given) and given == position }
+  claim before controller.move(_, waypoints, target) {
+    command is :move(given, options) and given == target and options.via == waypoints
+  }
+
+  claim before controller.point(_, bearing, way) {
+    command is :point(given, options) and given == bearing and options.way == way
+  }
+
   match command {
     :init(_) => Console.print("journal started; home the mount before moving it")
     :home(position) => {

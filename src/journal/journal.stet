@@ -33,6 +33,11 @@ pub fn Entry.expected(self) -> Position? {
   }
 }
 
+// Whether this entry has the mount standing at `position`, with no leg open.
+pub spec fn Entry.says_at(self, position: Int) -> Bool {
+  self is :homed(at) | :completed(at) | :recovered(at) and at == position
+}
+
 // Whether a crash can leave the mount at `position` while this is the latest entry, provided that
 // only the drive has turned it.
 pub spec fn Entry.covers(self, axis: Axis, position: Int) -> Bool {
@@ -40,6 +45,18 @@ pub spec fn Entry.covers(self, axis: Axis, position: Int) -> Bool {
     :homed(at) | :completed(at) | :recovered(at) => position == at and axis.min <= at <= axis.max
     :started(leg, _) => leg.is_safe(axis) and leg.passes(position)
     :configured(_) | :lost => false
+  }
+}
+
+// Whether this entry may be appended when `previous` is the latest.
+pub spec fn Entry.may_follow(self, previous: Entry, axis: Axis) -> Bool {
+  match self {
+    :configured(_) => false
+    :homed(at) => previous is :configured(_) | :lost and axis.min <= at <= axis.max
+    :started(leg, _) => previous.says_at(leg.from) and leg.is_safe(axis)
+    :completed(at) => previous is :started(leg, _) and at == leg.to
+    :recovered(at) => previous is not :configured(_) | :lost and axis.min <= at <= axis.max
+    :lost => true
   }
 }
 
@@ -88,6 +105,7 @@ fn Journal.of(take log: wal.BlockingLog, axis: Axis, latest: Entry) -> Journal {
 // Returns once `entry` is on the disk. After a failure, a restart may or may not find it.
 pub fn Journal.append(edit self, entry: Entry) {
   require entry is not :configured(_)
+  proved require entry.may_follow(@latest, @axis)
 
   claim @axis == old @axis
   claim @latest == if succeeds { entry } else { old @latest }
