@@ -18,6 +18,8 @@ pub type Entry =
 
 pub Entry is Bytes { is_saved = true }
 
+claim every entry: Entry { bytes.try_decode<Entry>(bytes.encode(entry)) == entry }
+
 // Returns where the mount should be if this is the latest entry, or none if it has to be homed.
 pub fn Entry.expected(self) -> Position? {
   claim (result is none) == (self is :configured(_) | :lost)
@@ -60,6 +62,8 @@ pub spec fn Entry.may_follow(self, previous: Entry, axis: Axis) -> Bool {
   }
 }
 
+claim never uses wal.BlockingLog.append except [create, Journal.append]
+
 pub type OpenError = not_created | already_created
 
 // An open journal. No other process can open it until this one ends.
@@ -76,6 +80,16 @@ const checkpoint_bytes = 64 * 1024
 
 // Starts a journal in `folder`, which is made if it's missing.
 pub fn create(folder: Path, axis: Axis) -> Journal {
+  claim if succeeds {
+    result.axis == axis
+      and result.latest == :configured(axis)
+      and last wal.BlockingLog.append(_, record) returned _
+      and record == bytes.encode(Entry.configured(axis))
+  }
+
+  // It never adds to a log that has entries.
+  claim before wal.BlockingLog.append { Replay.add never returned true }
+
   var replay = Replay {}
   var log = wal.open_blocking(folder, log_name, record => replay.add(record))
   if replay.axis is not none { fail OpenError.already_created }
@@ -85,7 +99,22 @@ pub fn create(folder: Path, axis: Axis) -> Journal {
   Journal.of(log, axis, first)
 }
 
+// Returns the journal with the axis of the log's first record, and the entry of its last.
 pub fn open(folder: Path) -> Journal {
+  claim if succeeds {
+    last Replay.add(_, record) returned true and bytes.try_decode<Entry>(record) == result.latest
+  }
+
+  claim if succeeds {
+    any Replay.add(_, record) returned true {
+      bytes.try_decode<Entry>(record) == :configured(result.axis)
+    }
+  }
+
+  // It never passes over a record that it can't read, or takes a log with entries for a new one.
+  claim if succeeds { Replay.add never returned false }
+  claim if fails OpenError { Replay.add never returned true }
+
   // Opening a log creates it, and a mistyped folder shouldn't get one.
   if not io.exists("{folder}/{log_name}.0") and not io.exists("{folder}/{log_name}.1") {
     fail OpenError.not_created
@@ -110,24 +139,53 @@ pub fn Journal.append(edit self, entry: Entry) {
   claim @axis == old @axis
   claim @latest == if succeeds { entry } else { old @latest }
   claim if succeeds {
-    any wal.BlockingLog.append(_, record) returned _ { record == bytes.encode(entry) }
+    last wal.BlockingLog.append(_, record) returned _ and record == bytes.encode(entry)
   }
+
+  claim fails == wal.BlockingLog.append failed _
+  claim wal.BlockingLog.append.calls.size == 1
+  claim before write_checkpoint(axis, latest) { axis == (old self).axis and latest == entry }
 
   @log.append(bytes.encode(entry))
   @latest = entry
 
-  first = Entry.configured(@axis)
+  axis = @axis
   @log.checkpoint_if_due(put => {
-    put(bytes.encode(first))
-    put(bytes.encode(entry))
+    claim write_checkpoint.calls.size == 1
+
+    write_checkpoint(axis, entry, put)
   })
 }
+
+// Gives `put` the records that take the place of the whole log.
+fn write_checkpoint(axis: Axis, latest: Entry, put: fn([u8])) {
+  claim put_record.calls.size == 2
+  claim before put_record(record) {
+    record == bytes.encode(if put_record called { latest } else { Entry.configured(axis) })
+  }
+
+  put_record(bytes.encode(Entry.configured(axis)), put)
+  put_record(bytes.encode(latest), put)
+}
+
+// This is here because a claim can't name the calls of a parameter.
+fn put_record(record: [u8], put: fn([u8])) { put(record) }
 
 // What the records of a log have said so far.
 data Replay { axis: Axis? = none, latest: Entry? = none }
 
 // Returns false for a record that this program wouldn't have written here.
 fn Replay.add(edit self, record: [u8]) -> Bool {
+  claim result
+    == (bytes.try_decode<Entry>(record) is some(entry)
+      and (entry is :configured(_)) == (old @axis is none))
+  claim if result {
+    @latest == bytes.try_decode<Entry>(record)
+      and @axis == if @latest is some(:configured(axis)) { axis } else { old @axis }
+  } else {
+    self == old self
+  }
+
   entry = bytes.try_decode<Entry>(record) else return false
   if (entry is :configured(_)) != (@axis is none) { return false }
   if entry is :configured(axis) { @axis = axis }
