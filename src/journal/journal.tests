@@ -77,3 +77,129 @@ test "records that are unreadable or out of order are damage" {
   _ = take log
   expect open("az") fails error.Error { cause: :damaged, .. }
 }
+
+// Has the log make a checkpoint as often as it will, which is about every other entry.
+pub fn checkpoint_often(edit journal: Journal) { journal.log.set_checkpoint_size(1) }
+
+// Ends the journal's process, and leaves the machine running.
+pub fn kill(take journal: Journal) {
+  wal.ended(journal.log)
+  _ = take journal
+  Disk.kill_process()
+}
+
+fn record_count() -> Int {
+  var count = 0
+  wal.read("az", log_name, _ => {
+    count += 1
+    true
+  })
+
+  count
+}
+
+const before_checkpoint = Entry.recovered(100)
+
+// Returns a journal that ends with `before_checkpoint`, and whose next append makes a checkpoint.
+fn due_for_checkpoint() -> Journal {
+  var journal = create("az", degrees)
+  journal.append(:homed(-400))
+  journal.append(before_checkpoint)
+  checkpoint_often(edit journal)
+  journal
+}
+
+const checkpointed: List<Entry> = [
+  :started(Leg { from: 100, to: 190 }, 500),
+  :lost,
+  :homed(460),
+  :completed(190),
+]
+
+// An append and its checkpoint change the disk fewer times than this, as the next test checks.
+const most_changes = 14
+
+test "a checkpoint holds just the axis and the latest entry, of whatever kind" {
+  entry = each(checkpointed)
+  var journal = due_for_checkpoint()
+  changes_before = Disk.changes_tried
+  journal.append(entry)
+  expect Disk.changes_tried - changes_before < most_changes
+  expect record_count() == 2
+  crash(journal)
+
+  reopened = open("az")
+  expect reopened.axis == degrees and reopened.latest == entry
+}
+
+// Expects the journal to end with `entry`, or with the one before it if `entry` wasn't confirmed,
+// and then to keep a new entry through a power cut.
+fn expect_intact(entry: Entry, was_confirmed: Bool) {
+  var journal = open("az")
+  expect journal.axis == degrees
+  expect journal.latest == entry or not was_confirmed and journal.latest == before_checkpoint
+
+  journal.append(:recovered(7))
+  crash(journal)
+  reopened = open("az")
+  expect reopened.axis == degrees and reopened.latest == :recovered(7)
+}
+
+fn try_append(edit journal: Journal, entry: Entry) -> Bool {
+  journal.append(entry) catch _ { return false }
+  true
+}
+
+test "a power cut at any point in a checkpoint loses no confirmed entry" {
+  entry = each(checkpointed)
+  var journal = due_for_checkpoint()
+  Disk.garbles_torn_writes = each(false, true)
+  Disk.power_loss_after = each(0..most_changes)
+  was_confirmed = try_append(edit journal, entry)
+  crash(journal, each(0..6))
+  expect_intact(entry, was_confirmed)
+}
+
+test "a disk error at any point in a checkpoint loses no confirmed entry" {
+  entry = each(checkpointed)
+  var journal = due_for_checkpoint()
+  Disk.failing_changes = [each(0..most_changes)]
+  was_confirmed = try_append(edit journal, entry)
+  Disk.failing_changes = []
+  if each(false, true) { kill(journal) } else { crash(journal, each(0..4)) }
+  expect_intact(entry, was_confirmed)
+}
+
+test "an entry that's confirmed after a failed checkpoint survives a power cut" {
+  var journal = due_for_checkpoint()
+  Disk.failing_changes = [each(0..most_changes)]
+  _ = try_append(edit journal, :started(Leg { from: 100, to: 190 }, 500))
+  Disk.failing_changes = []
+  was_confirmed = try_append(edit journal, :lost)
+  latest = journal.latest
+  crash(journal, each(0..4))
+  reopened = open("az")
+  expect reopened.latest == :lost or not was_confirmed and reopened.latest == latest
+}
+
+test "a damaged byte after a checkpoint never brings back an older position" {
+  var journal = due_for_checkpoint()
+  journal.append(:lost)
+  expect record_count() == 2
+  crash(journal)
+
+  intact = copy Fs.files
+  for name, contents in intact {
+    for at in 0..=(contents.find_last_where(byte => byte != 0) else 0) {
+      for other, other_contents in intact { Disk.write_file(other, other_contents) }
+      Fs.files[name][at] ^= 1
+      reopened = open("az") catch e {
+        expect e is error.Error { cause: :damaged, .. }
+        continue
+      }
+
+      expect reopened.latest.expected() is none
+      crash(reopened)
+    }
+  }
+}
