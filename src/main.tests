@@ -1,4 +1,8 @@
 // These tests run the real main on a simulated machine.
+import bytes
+import sim
+import system { FakeDisk }
+import server/wal
 import server/scenarios {
   CommandResult, check_concurrent, power_loss, read_file, read_file_bytes, remove_file, run_command,
   write_file,
@@ -64,6 +68,18 @@ test "a journal is started just once, and with a sound axis" with scenarios {
     expect run_command("el init --counts-per-turn 3 --min 0 --max 9").exit_code == 2
     expect run_command("el init --counts-per-turn 8 --min 1 --max 0").exit_code == 2
     expect read_file("el/journal.0") is none
+  })
+}
+
+test "a disagreement that the disk refuses is still reported, as not recorded" with scenarios {
+  with_mount(() => {
+    expect run_command("az push 180").exit_code == 0
+    scenarios.set_disk_fault(:full)
+    refusal = run_command("az move 10")
+    expect refusal.exit_code == 3 and refusal.stderr.ends_with("the journal couldn't record that\n")
+
+    scenarios.set_disk_fault(:ok)
+    expect run_command("az move 10").exit_code == 3 and true_position() == 180
   })
 }
 
@@ -172,6 +188,80 @@ test "whatever fails during a recovery, the next one finds the true position" wi
     expect run_command("az move 500 --crash-after 400").exit_code == 5
     simulate(() => { _ = run_command("az recover") })
     expect true_position() == 400 and recovers_true_position()
+  })
+}
+
+// Returns the two files of a log that has the mount at 0, and is so long that the next entry brings
+// on a checkpoint.
+fn full_log() -> List<u8> {
+  with Fs, Disk, FileInfo, FileControl = FakeDisk.new() {
+    var log = wal.open_blocking("az", "journal", _ => true)
+    axis = Axis { counts_per_turn: 360, min: -540, max: 540 }
+    log.append(bytes.encode(journal.Entry.configured(axis)))
+    log.append(bytes.encode(journal.Entry.homed(0)))
+    for _ in 0..5_000 { log.append(bytes.encode(journal.Entry.recovered(0))) }
+    bytes.encode((io.read("az/journal.0"), io.read("az/journal.1")))
+  }
+}
+
+fn with_full_journal(scene: fn()) {
+  saved = sim.cached("full log", () => full_log() catch e { panic("{e}") })
+  (first, second) = bytes.try_decode<(List<u8>, List<u8>)>(saved) else panic("it was just encoded")
+  files = [("az/journal.0", first[..]), ("az/journal.1", second[..])]
+  scenarios.run(main, autostart: false, files: files, () => {
+    expect recovers_true_position() and not is_journal_small()
+    scene()
+  })
+}
+
+fn is_journal_small() -> Bool {
+  ["az/journal.0", "az/journal.1"].all(name => {
+    (read_file_bytes(name) else []).count(byte => byte != 0) < 1_000
+  })
+}
+
+test "a crash just after a checkpoint finds its leg still open" with scenarios {
+  with_full_journal(() => {
+    expect run_command("az move 500 --crash-after 40").exit_code == 5
+    expect is_journal_small()
+    power_loss()
+    expect run_command("az recover") == printed(
+      "journal ends in a leg from 0 to 90, of a move to 500\nposition 40 (turn 0, encoder 40)"
+    )
+  })
+}
+
+test "whatever fails in a slew's checkpoint, the restart finds the true position" with scenarios {
+  with_full_journal(() => {
+    simulate(() => { _ = run_command("az move 100") })
+    expect recovers_true_position()
+    expect run_command("az move -300").exit_code == 0
+    power_loss()
+    expect true_position() == -300 and recovers_true_position()
+  })
+}
+
+test "a checkpoint keeps a disagreement, even through a damaged byte" with scenarios {
+  with_full_journal(() => {
+    expect run_command("az recover --encoder 180").exit_code == 3
+    expect is_journal_small()
+    for_each_damaged_byte(() => {
+      expect run_command("az move 10").exit_code is 3 | 4 and true_position() == 0
+    })
+  })
+}
+
+test "whatever fails in a checkpoint, a journaled disagreement lasts" with scenarios {
+  with_full_journal(() => {
+    refusal = simulate(() => run_command("az recover --encoder 180"))
+    power_loss()
+    if refusal.exit_code == 3 and not refusal.stderr.contains("couldn't record") {
+      expect run_command("az move 10").exit_code == 3 and true_position() == 0
+    } else {
+      expect run_command("az recover").exit_code == 3 or recovers_true_position()
+    }
+
+    expect run_command("az home 0").exit_code == 0 and recovers_true_position()
   })
 }
 
