@@ -19,7 +19,11 @@ pub fn Axis.allows(self, position: Int) -> Bool {
   @min <= position <= @max
 }
 
-pub fn Axis.is_reading(self, reading: Int) -> Bool { 0 <= reading < @counts_per_turn }
+pub fn Axis.is_reading(self, reading: Int) -> Bool {
+  claim result == (reading.floor_mod(@counts_per_turn) == reading)
+
+  0 <= reading < @counts_per_turn
+}
 
 // Returns what the encoder reads when the mount is at `position`.
 pub fn Axis.reading_at(self, position: Int) -> Int {

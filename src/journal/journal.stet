@@ -122,6 +122,20 @@ pub fn open(folder: Path) -> Journal {
 
   var replay = Replay {}
   log = wal.open_blocking(folder, log_name, record => replay.add(record))
+
+  // Without these steps, the proof takes a long search.
+  prove if Replay.add called {
+    last Replay.add(_, record) returned true and bytes.try_decode<Entry>(record) == replay.latest
+  } else {
+    replay.latest is none
+  }
+
+  prove if replay.axis is some(found) {
+    any Replay.add(_, record) returned true {
+      bytes.try_decode<Entry>(record) == :configured(found)
+    }
+  }
+
   (some(axis), some(latest)) = (replay.axis, replay.latest) else fail OpenError.not_created
   Journal.of(log, axis, latest)
 }
