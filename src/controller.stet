@@ -211,7 +211,8 @@ fn slew_to(edit journal: Journal, from: Position, stop: Position, target: Positi
     last Journal.append(_, entry) returned _ and entry is :started(started, _) and started == leg
   }
 
-  claim before Journal.append(_, entry) { entry is not :homed(_) }
+  // Only a reading of the encoder closes a leg.
+  claim never uses Journal.append except [send, recover]
 
   // No leg is too long to recover from, or can take the mount outside the limits.
   claim before Drive.send(leg) { leg.is_safe((old journal).axis) }
@@ -264,8 +265,7 @@ fn slew_to(edit journal: Journal, from: Position, stop: Position, target: Positi
     }
 
     leg = slew.next_leg(journal.axis, position, stop)
-    journal.append(:started(leg, target))
-    send(leg)
+    send(edit journal, leg, target)
     position = recover(edit journal)
     if position != leg.to { fail DriveFault.missed(leg, position) }
   }
@@ -313,8 +313,14 @@ pub fn point(edit journal: Journal, bearing: Int, way: Way) -> Position {
   target
 }
 
-// After a failure the leg stays open in the journal, just as it does after a crash.
-fn send(leg: Leg) {
+// Journals the leg, and then sends it. After a failure the leg stays open in the journal, just as
+// it does after a crash.
+fn send(edit journal: Journal, leg: Leg, target: Position) {
+  proved require journal.latest.says_at(leg.from) and leg.is_safe(journal.axis)
+
+  claim before Journal.append(_, entry) { entry == :started(leg, target) }
+
+  journal.append(:started(leg, target))
   match Drive.send(leg) {
     :stopped => {}
     :failed(reason) => fail DriveFault.failed(reason)
