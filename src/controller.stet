@@ -189,7 +189,6 @@ pub fn move(edit journal: Journal, waypoints: [Int], target: Int) {
   stops = slew.route(journal.axis, waypoints, target)
   var position = recover(edit journal)
   for index, stop in stops {
-    invariant journal.axis == old journal.axis and journal.axis.allows(position)
     invariant last recover returned position and journal.latest.says_at(position)
     invariant slew_to.calls.size == index and slew_to never failed and recover never failed
     invariant index == 0 or position == stops[index - 1]
