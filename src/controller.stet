@@ -90,6 +90,14 @@ pub fn recover(edit journal: Journal) -> Position {
     (journal.axis.unwrap(expected, reading) is none) == fails NeedsHoming.disagreement(_, _, _)
   }
 
+  // So a mount that has drifted is found too, if its reading fits.
+  claim if fails and (old journal.latest).expected() is not none {
+    Journal.append failed _
+      or last Drive.read_encoder returned answer
+        and not (answer is :reads(reading) and journal.axis.is_reading(reading))
+      or Drive.read_encoder called and fails NeedsHoming.disagreement(_, _, _)
+  }
+
   // A disagreement goes unjournaled only if the disk refuses that very entry.
   claim if fails NeedsHoming.disagreement(_, _, is_journaled) {
     if is_journaled {
