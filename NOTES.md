@@ -13,6 +13,12 @@
 2. **Which path to an allowed target could pass outside the limits?** A direct slew between two
    allowed positions never does. We take it to mean a move through waypoints, or a turn to a
    bearing in a given direction, and offer both.
+3. **What if a disagreement can't be journaled?** If the disk refuses the entry, the command asks
+   for homing and says that it couldn't record that. If it's killed first, it says nothing. The next
+   command reads the encoder afresh, and refuses if they still disagree. **But if the encoder has
+   come back into agreement, the mount moves without homing, against rule 5.** A restart can't tell
+   this from an ordinary crash, which rule 3 has to recover from. Is that acceptable, or should a
+   second store, or the drive itself, latch the fault?
 
 ## Rules that must always hold
 
@@ -37,7 +43,8 @@
 - A leg that doesn't end exactly where it was sent ends the move. The mount doesn't need homing.
 - Homing that's interrupted may leave the mount needing to be homed, even if it didn't before.
 - `point` goes clockwise when both ways are as short. It never falls back on the other way, and
-  doesn't move if the mount already faces the bearing.
+  doesn't move if the mount already faces the bearing. It chooses its target and starts its first
+  leg from the same reading.
 - A command that finds another one running fails, and doesn't wait.
 - A damaged journal stops every command until its files are moved aside and `init` is run again.
 - An axis can't be changed after `init`. A turn is at least 4 counts, and neither a turn nor a limit

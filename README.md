@@ -49,22 +49,51 @@ A single-turn encoder can't show that the mount is a whole turn from where the j
 
 ## What's proved
 
-- A leg is only sent to the drive just after the log has confirmed that leg's entry. That the log
-  syncs before it confirms is the log library's promise, and is tested here.
-- A recovered position has the encoder's remainder, is inside the limits, and is within half a turn
-  of what the journal expects.
-- If the mount stopped anywhere on the leg that the journal has open, the recovered position is the
-  true one. That the journal has that leg open again after a restart is only tested.
+The proofs cover the controller, from the `Drive` port on one side to the log library on the other.
+
+**Sending**
+- A leg is only sent to the drive just after the log has confirmed that leg's entry.
 - Each leg starts at the position just recovered, is at most a quarter turn, and stays inside the
   limits. Nothing is sent for a move whose target or any waypoint is outside them.
-- While the journal says that the position is unknown, recovery fails and nothing is sent.
+- A move goes straight to each waypoint in order, and then to its target. No leg follows one that
+  failed or ended in the wrong place.
+- `point` goes to where the mount first faces the bearing, and every leg turns the way that was
+  asked for.
+- An allowed move or bearing is never refused. It only fails if the mount needs homing, the disk or
+  the drive fails, or a leg ends in the wrong place.
+
+**Recovering**
+- A recovered position has the encoder's remainder, is inside the limits, and is within half a turn
+  of what the journal expects.
+- If the mount is anywhere on the leg that the journal has open, or is standing where the journal
+  has it, and the encoder reads truly, recovery finds its true position. It never asks for homing
+  then, and only a failing disk can stop it. That's still so after a crash in the recovery itself.
+- A reading that fits no allowed position, or two, is always a disagreement. It's journaled unless
+  the disk refuses that entry, and then the failure says so.
+- While the journal says that the position is unknown, recovery fails and nothing is sent. Only the
+  `home` command ends that, with the position that the operator gave, and only if the encoder and
+  the limits agree with it.
+
+**The journal**
+- Every entry reads back as it was written. A checkpoint is given the axis and the latest entry.
+- Opening the journal gives the axis and the last entry that the log library replays, and fails
+  rather than pass over one that can't be read.
 
 ## What's only tested
 
-- Recovery after a kill, a power cut, a failing disk or a damaged byte, and checkpoints.
-- That allowed moves are carried out, through their waypoints, and that `point` turns the right way.
-- That a disagreement is journaled, and so outlasts a restart.
-- The command line, its output, the simulated mount, and two commands at once.
+- That the log library syncs an entry before it confirms it, and replays what it confirmed. This
+  joins one run's proofs to the next's. It's tested with kills, power cuts, a failing disk and
+  damaged bytes, in slews, recoveries and checkpoints, with a leg open and with the position lost.
+- The command line, its output and exit codes, the simulated mount, and two commands at once.
+- That a command comes to an end, and doesn't panic.
+
+## What's checked as it runs
+
+- Each reading of the encoder is within one turn, and each leg ended where it was sent.
+- Each record that's replayed is an entry, and the axis comes first and only once.
+
+Nothing can check that the mount wasn't turned by over half a turn without the controller. And a
+disagreement that never reached the disk is forgotten at the next start (see NOTES.md).
 
 ## The code
 
