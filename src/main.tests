@@ -356,6 +356,20 @@ test "a damaged journal stops the mount until it's replaced and homed" with scen
   })
 }
 
+test "a journal whose last entries are wiped is damaged" with scenarios {
+  with_mount(() => {
+    expect run_command("az move 500").exit_code == 0
+    var contents = read_file_bytes("az/journal.0") else panic("a short log is in its first file")
+    end = contents.find_last_where(byte => byte != 0) else panic("it has entries")
+    for at in end - 150..=end { contents[at] = 0 }
+    write_file("az/journal.0", contents)
+
+    refusal = run_command("az move 540")
+    expect true_position() == 500
+    expect refusal.exit_code == 4 and refusal.stderr.contains("the journal is damaged")
+  })
+}
+
 table Concurrent | arguments: Str {
   move_out       | "az move 100"
   move_back      | "az move -10"
