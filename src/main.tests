@@ -425,3 +425,76 @@ test "matches a simple model" (steps: List<Step>) with scenarios {
     }
   })
 }
+
+// Each of these leaves the journal knowing where the mount is, or knowing that it needs homing.
+type Event =
+  | move(Angle)
+  | crash(target: Angle, after: u8)
+  | drift(Gust)
+  | half_turn_and_back
+  | whole_turn_and_home
+
+type History = List<Event> where it.size <= 6
+
+fn play(event: Event) {
+  inward = if true_position() > 0 { -1 } else { 1 }
+  commands = match event {
+    :move(target) => ["move {target}"]
+    :crash(target, after) => ["move {target} --crash-after {3 * Int(after)}"]
+    :drift(counts) => ["push {counts}", "recover"]
+    :half_turn_and_back => [
+      "recover",
+      "push {180 * inward}",
+      "recover",
+      "push {-180 * inward}",
+      "recover",
+    ]
+    :whole_turn_and_home => ["push {360 * inward}", "home {true_position() + 360 * inward}"]
+  }
+
+  for command in commands { _ = run_command("az {command}") }
+}
+
+// Loses the last `size` bytes that the log has written. They're overwritten with `filler`, or cut
+// off if that's none.
+fn lose_end_of_log(size: Int, filler: u8?) {
+  names = ["az/journal.0", "az/journal.1"]
+  in_use = names.max_by(name => (read_file_bytes(name) else []).size) else panic("there are two")
+  var contents = read_file_bytes(in_use) else panic("the log has two files")
+  end = 1 + (contents.find_last_where(byte => byte != 0) else panic("it has entries"))
+  start = max(end - size, 0)
+  if filler is some(byte) {
+    for at in start..end { contents[at] = byte }
+  } else {
+    contents.truncate(start)
+  }
+
+  write_file(in_use, contents)
+}
+
+type LostBytes = Int where 1 <= it <= 400
+
+test "however much of the log's end is lost, the mount is found truly or not at all" (
+  history: History,
+  size: LostBytes,
+  filler: u8?,
+  has_checkpoint: Bool,
+) with scenarios {
+  with_journal(has_checkpoint, () => {
+    for event in history { play(event) }
+    needs_homing = run_command("az point 0 --crash-after 0").exit_code == 3
+    lose_end_of_log(size, filler)
+
+    recovery = run_command("az recover")
+    if recovery.exit_code == 0 {
+      expect not needs_homing and recovery.stdout.contains("\nposition {true_position()} (")
+    } else {
+      expect recovery.exit_code == 4 and recovery.stderr.contains("the journal is damaged")
+        or recovery.exit_code == 3 and needs_homing
+    }
+  })
+}
+
+fn with_journal(is_full: Bool, scene: fn()) {
+  if is_full { with_full_journal(scene) } else { with_mount(scene) }
+}
