@@ -46,7 +46,9 @@
   doesn't move if the mount already faces the bearing. It chooses its target and starts its first
   leg from the same reading.
 - A command that finds another one running fails, and doesn't wait.
-- A damaged journal stops every command until its files are moved aside and `init` is run again.
+- A damaged journal stops every command until its files are moved aside and `init` is run again. That
+  includes a log with fewer entries than DIR/journal.count says. A journal that has no such file is
+  trusted, and gets one with its next entry.
 - An axis can't be changed after `init`. A turn is at least 4 counts, and neither a turn nor a limit
   can be more than 10^18 counts.
 - The journal isn't a full history: it's cut back to its latest entry after about 64 KB.

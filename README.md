@@ -44,7 +44,7 @@ the mount has traveled that far.
 The exit code is 1 for a refusal, 2 for wrong usage, 3 if the mount needs homing, 4 if the journal
 or the drive failed, and 5 after a simulated crash.
 
-**Home the mount if it may have been turned by hand, or if the journal was restored or cut short.**
+**Home the mount if it may have been turned by hand, or if DIR was restored from a backup.**
 A single-turn encoder can't show that the mount is a whole turn from where the journal has it.
 
 ## What's proved
@@ -78,12 +78,15 @@ The proofs cover the controller, from the `Drive` port on one side to the log li
 - Every entry reads back as it was written. A checkpoint is given the axis and the latest entry.
 - Opening the journal gives the axis and the last entry that the log library replays, and fails
   rather than pass over one that can't be read.
+- Each entry is counted in a second file, once the log has it. A log with fewer entries than that
+  count isn't opened. Saving and reading that file, and the count at replay, are only tested.
 
 ## What's only tested
 
 - That the log library syncs an entry before it confirms it, and replays what it confirmed. This
   joins one run's proofs to the next's. It's tested with kills, power cuts, a failing disk and
   damaged bytes, in slews, recoveries and checkpoints, with a leg open and with the position lost.
+- That a log whose end is cut off or overwritten never gives a wrong position.
 - The command line, its output and exit codes, the simulated mount, and two commands at once.
 - That a command comes to an end, and doesn't panic.
 

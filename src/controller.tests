@@ -19,6 +19,9 @@ FakeMount is Drive {
 
 with Drive = FakeMount {}, Fs, Disk, FileInfo, FileControl = FakeDisk.new()
 
+// An entry has one sync for the log, and then two for its count.
+const syncs_per_entry = 3
+
 fn homed_at(position: Int) -> Journal {
   var log = journal.create("az", degrees)
   Drive.position = position
@@ -85,7 +88,7 @@ test "a failing disk doesn't hide a disagreement" {
 test "a disagreement is journaled even if its second copy can't be" {
   var log = homed_at(0)
   Drive.position = 180
-  Disk.syncs_before_failure = 1
+  Disk.syncs_before_failure = syncs_per_entry
   expect recover(edit log) fails NeedsHoming.disagreement(0, 180, true)
   expect log.latest == :lost
 }
@@ -172,8 +175,8 @@ test "a leg whose entry can't be synced is never sent" {
   var log = homed_at(0)
   legs_sent = each(0..3)
 
-  // A leg has one sync for its start and one for its end.
-  Disk.syncs_before_failure = 2 * legs_sent
+  // A leg has one entry for its start and one for its end.
+  Disk.syncs_before_failure = 2 * syncs_per_entry * legs_sent + each(0..syncs_per_entry)
   expect move(edit log, [], 500) fails error.Error { .. }
   expect Drive.send.calls.size == legs_sent
 }

@@ -185,6 +185,7 @@ fn print_position(axis: Axis, position: Int) {
 fn describe(entry: journal.Entry) -> Text {
   match entry {
     :configured(_) => "is new"
+    :dropped(_) => "ends in a checkpoint"
     :homed(at) => "ends with homing at {at}"
     :started(leg, target) => "ends in a leg from {leg.from} to {leg.to}, of a move to {target}"
     :completed(at) => "ends with a leg completed at {at}"

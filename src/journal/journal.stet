@@ -1,7 +1,11 @@
 // The journal of one axis, which is a write-ahead log in a folder.
+//
+// A log that has lost its end looks like a shorter one, whose last entry may be whole turns out. So
+// a second file keeps count of the entries, and a log that has fewer is damaged.
 pub module
 
 import bytes { Bytes }
+import error
 import io
 import axis/axis { Axis, Position }
 import axis/slew { Leg }
@@ -10,6 +14,7 @@ import server/wal
 // Each entry says all that's known of the position, so only the latest is needed to recover.
 pub type Entry =
   | configured(axis: Axis)               // always the first entry, and only the first
+  | dropped(count: Size)                 // a checkpoint cut this many entries out here
   | homed(at: Position)                  // an operator has said where the mount is
   | started(leg: Leg, target: Position)  // this leg is about to be sent to the drive
   | completed(at: Position)              // the encoder shows that the leg is finished
@@ -22,7 +27,7 @@ claim every entry: Entry { bytes.try_decode<Entry>(bytes.encode(entry)) == entry
 
 // Returns where the mount should be if this is the latest entry, or none if it has to be homed.
 pub fn Entry.expected(self) -> Position? {
-  claim (result is none) == (self is :configured(_) | :lost)
+  claim (result is none) == (self is :configured(_) | :dropped(_) | :lost)
   claim if self is :homed(at) | :completed(at) | :recovered(at) { result == at }
   claim if self is :started(leg, _) {
     result is some(middle) and -1 <= 2 * middle - (leg.from + leg.to) <= 1
@@ -31,7 +36,7 @@ pub fn Entry.expected(self) -> Position? {
   match self {
     :homed(at) | :completed(at) | :recovered(at) => at
     :started(leg, _) => leg.middle()
-    :configured(_) | :lost => none
+    :configured(_) | :dropped(_) | :lost => none
   }
 }
 
@@ -46,18 +51,19 @@ pub spec fn Entry.covers(self, axis: Axis, position: Int) -> Bool {
   match self {
     :homed(at) | :completed(at) | :recovered(at) => position == at and axis.min <= at <= axis.max
     :started(leg, _) => leg.is_safe(axis) and leg.passes(position)
-    :configured(_) | :lost => false
+    :configured(_) | :dropped(_) | :lost => false
   }
 }
 
 // Whether this entry may be appended when `previous` is the latest.
 pub spec fn Entry.may_follow(self, previous: Entry, axis: Axis) -> Bool {
   match self {
-    :configured(_) => false
-    :homed(at) => previous is :configured(_) | :lost and axis.min <= at <= axis.max
+    :configured(_) | :dropped(_) => false
+    :homed(at) => previous is :configured(_) | :dropped(_) | :lost and axis.min <= at <= axis.max
     :started(leg, _) => previous.says_at(leg.from) and leg.is_safe(axis)
     :completed(at) => previous is :started(leg, _) and at == leg.to
-    :recovered(at) => previous is not :configured(_) | :lost and axis.min <= at <= axis.max
+    :recovered(at) =>
+      previous is not :configured(_) | :dropped(_) | :lost and axis.min <= at <= axis.max
     :lost => true
   }
 }
@@ -68,7 +74,9 @@ pub type OpenError = not_created | already_created
 
 // An open journal. No other process can open it until this one ends.
 pub unique type Journal {
+  folder: Path,
   log: wal.BlockingLog,
+  count: Size,  // how many entries have followed the first, including any that were dropped
   pub readonly axis: Axis,
   pub readonly latest: Entry,
 }
@@ -94,9 +102,10 @@ pub fn create(folder: Path, axis: Axis) -> Journal {
   var log = wal.open_blocking(folder, log_name, record => replay.add(record))
   if replay.axis is not none { fail OpenError.already_created }
 
+  save_count(folder, 0)  // A journal that was moved aside may have left its count behind.
   first = Entry.configured(axis)
   log.append(bytes.encode(first))
-  Journal.of(log, axis, first)
+  Journal.of(folder, log, 0, axis, first)
 }
 
 // Returns the journal with the axis of the log's first record, and the entry of its last.
@@ -110,6 +119,9 @@ pub fn open(folder: Path) -> Journal {
       bytes.try_decode<Entry>(record) == :configured(result.axis)
     }
   }
+
+  // It never takes a log that has fewer entries than were counted.
+  claim if succeeds { last read_count returned counted and counted <= result.count }
 
   // It never passes over a record that it can't read, or takes a log with entries for a new one.
   claim if succeeds { Replay.add never returned false }
@@ -136,18 +148,44 @@ pub fn open(folder: Path) -> Journal {
     }
   }
 
+  // A crash between an entry and its count leaves the log ahead, which is fine.
+  if replay.count < read_count(folder) { fail damaged("the log has lost its last entries") }
+
   (some(axis), some(latest)) = (replay.axis, replay.latest) else fail OpenError.not_created
-  Journal.of(log, axis, latest)
+  Journal.of(folder, log, replay.count, axis, latest)
 }
 
-fn Journal.of(take log: wal.BlockingLog, axis: Axis, latest: Entry) -> Journal {
+fn Journal.of(
+  folder: Path,
+  take log: wal.BlockingLog,
+  count: Size,
+  axis: Axis,
+  latest: Entry,
+) -> Journal {
   log.set_checkpoint_size(checkpoint_bytes)
-  Journal { log, axis, latest }
+  Journal { folder, log, count, axis, latest }
 }
 
-// Returns once `entry` is on the disk. After a failure, a restart may or may not find it.
+fn count_file(folder: Path) -> Path { "{folder}/{log_name}.count" }
+
+fn save_count(folder: Path, count: Size) {
+  io.save(count_file(folder), "{count}\n") catch e { fail e.error() }
+}
+
+fn read_count(folder: Path) -> Int {
+  // A journal that an earlier version wrote has no count until its next entry.
+  saved = io.read(count_file(folder)) catch io.Error { reason: :missing, .. } { return 0 }
+  saved.trim().parse_digits(10) else fail damaged("the count of entries isn't a number")
+}
+
+fn damaged(take reason: error.Sentence) -> error.Error {
+  error.new_with_cause(500, reason, :damaged)
+}
+
+// Returns once `entry` is on the disk, and counted. After a failure, a restart may or may not find
+// it.
 pub fn Journal.append(edit self, entry: Entry) {
-  require entry is not :configured(_)
+  require entry is not :configured(_) | :dropped(_)
   proved require entry.may_follow(@latest, @axis)
 
   claim @axis == old @axis
@@ -156,29 +194,44 @@ pub fn Journal.append(edit self, entry: Entry) {
     last wal.BlockingLog.append(_, record) returned _ and record == bytes.encode(entry)
   }
 
-  claim fails == wal.BlockingLog.append failed _
+  // An entry is counted once the log has it, and never before, so a crash can't look like damage.
+  claim before save_count(_, count) {
+    wal.BlockingLog.append returned _ and count == (old self).count + 1
+  }
+
+  claim if succeeds { @count == old @count + 1 and save_count returned _ }
+  claim fails == (wal.BlockingLog.append failed _ or save_count failed _)
   claim wal.BlockingLog.append.calls.size == 1
-  claim before write_checkpoint(axis, latest) { axis == (old self).axis and latest == entry }
+  claim before write_checkpoint(axis, dropped, latest) {
+    axis == (old self).axis and dropped == (old self).count and latest == entry
+  }
 
   @log.append(bytes.encode(entry))
+  @count += 1
+  save_count(@folder, @count)
   @latest = entry
 
-  axis = @axis
+  (axis, dropped) = (@axis, @count - 1)
   @log.checkpoint_if_due(put => {
     claim write_checkpoint.calls.size == 1
 
-    write_checkpoint(axis, entry, put)
+    write_checkpoint(axis, dropped, entry, put)
   })
 }
 
 // Gives `put` the records that take the place of the whole log.
-fn write_checkpoint(axis: Axis, latest: Entry, put: fn([u8])) {
-  claim put_record.calls.size == 2
+fn write_checkpoint(axis: Axis, dropped: Size, latest: Entry, put: fn([u8])) {
+  claim put_record.calls.size == 3
   claim before put_record(record) {
-    record == bytes.encode(if put_record called { latest } else { Entry.configured(axis) })
+    record == bytes.encode(match put_record.calls.size {
+      0 => Entry.configured(axis)
+      1 => Entry.dropped(dropped)
+      else => latest
+    })
   }
 
   put_record(bytes.encode(Entry.configured(axis)), put)
+  put_record(bytes.encode(Entry.dropped(dropped)), put)
   put_record(bytes.encode(latest), put)
 }
 
@@ -186,7 +239,7 @@ fn write_checkpoint(axis: Axis, latest: Entry, put: fn([u8])) {
 fn put_record(record: [u8], put: fn([u8])) { put(record) }
 
 // What the records of a log have said so far.
-data Replay { axis: Axis? = none, latest: Entry? = none }
+data Replay { axis: Axis? = none, latest: Entry? = none, count: Size = 0 }
 
 // Returns false for a record that this program wouldn't have written here.
 fn Replay.add(edit self, record: [u8]) -> Bool {
@@ -202,7 +255,12 @@ fn Replay.add(edit self, record: [u8]) -> Bool {
 
   entry = bytes.try_decode<Entry>(record) else return false
   if (entry is :configured(_)) != (@axis is none) { return false }
-  if entry is :configured(axis) { @axis = axis }
+  match entry {
+    :configured(axis) => @axis = axis
+    :dropped(count) => @count += count
+    else => @count += 1
+  }
+
   @latest = entry
   true
 }

@@ -15,7 +15,7 @@ pub fn crash(take journal: Journal, seed: Int = 0) {
 test "the journal expects the middle of an unfinished leg, and nothing before homing" {
   expect Entry.started(Leg { from: 100, to: 190 }, 500).expected() == 145
   expect each(Entry.homed(7), :completed(7), :recovered(7)).expected() == 7
-  expect each(Entry.configured(degrees), :lost).expected() is none
+  expect each(Entry.configured(degrees), :dropped(3), :lost).expected() is none
 }
 
 test "an appended entry survives a power cut" {
@@ -117,15 +117,15 @@ const checkpointed: List<Entry> = [
 ]
 
 // An append and its checkpoint change the disk fewer times than this, as the next test checks.
-const most_changes = 14
+const most_changes = 19
 
-test "a checkpoint holds just the axis and the latest entry, of whatever kind" {
+test "a checkpoint holds just the axis, a count and the latest entry, of whatever kind" {
   entry = each(checkpointed)
   var journal = due_for_checkpoint()
   changes_before = Disk.changes_tried
   journal.append(entry)
   expect Disk.changes_tried - changes_before < most_changes
-  expect record_count() == 2
+  expect record_count() == 3
   crash(journal)
 
   reopened = open("az")
@@ -185,7 +185,7 @@ test "an entry that's confirmed after a failed checkpoint survives a power cut" 
 test "a damaged byte after a checkpoint never brings back an older position" {
   var journal = due_for_checkpoint()
   journal.append(:lost)
-  expect record_count() == 2
+  expect record_count() == 3
   crash(journal)
 
   intact = copy Fs.files
@@ -202,4 +202,37 @@ test "a damaged byte after a checkpoint never brings back an older position" {
       crash(reopened)
     }
   }
+}
+
+test "an older copy of the log is damage, whatever checkpoints and restarts came between" {
+  var journal = create("az", degrees)
+  if each(false, true) { checkpoint_often(edit journal) }
+  for at in 0..each(0..6) { journal.append(:recovered(at)) }
+  crash(journal)
+  older = ["az/journal.0", "az/journal.1"].map(name => (name, copy Fs.files[name]))
+
+  var later = open("az")
+  if each(false, true) { checkpoint_often(edit later) }
+  for at in 0..each(1..4) { later.append(:recovered(at)) }
+  crash(later)
+
+  for (name, contents) in older { Disk.write_file(name, contents) }
+  expect open("az") fails error.Error { cause: :damaged, .. }
+}
+
+test "a count that isn't a number is damage" {
+  crash(create("az", degrees))
+  io.save("az/journal.count", each("", "-1", "x"))
+  expect open("az") fails error.Error { cause: :damaged, .. }
+}
+
+test "a journal that has no count gets one with its next entry" {
+  var journal = create("az", degrees)
+  journal.append(:homed(0))
+  crash(journal)
+  io.remove("az/journal.count")
+
+  var reopened = open("az")
+  reopened.append(:lost)
+  expect io.read_text("az/journal.count") == "2\n"
 }
