@@ -146,6 +146,17 @@ test "a simulated reading is treated as a real one" with scenarios {
   })
 }
 
+test "trying out readings doesn't put a mount that never moved on another turn" with scenarios {
+  with_mount(() => {
+    for reading in [120, 240] {
+      expect run_command("az recover --encoder {reading}").exit_code == 0
+    }
+
+    expect run_command("az move -540").exit_code == 0
+    expect true_position() == -540
+  })
+}
+
 test "the simulated mount can't be pushed out of range" with scenarios {
   with_mount(() => {
     expect run_command("az push 1").exit_code == 0
