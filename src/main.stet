@@ -146,6 +146,12 @@ fn perform(edit log: Journal, folder: Path, command: Command) {
     command is :point(given, options) and given == bearing and options.way == way
   }
 
+  // A simulated reading says nothing of where the mount is, so it never gives the journal a
+  // position.
+  claim before Journal.append(_, entry) {
+    if command is :recover(options) and options.encoder is not none { entry is :lost }
+  }
+
   match command {
     :init(_) => Console.print("journal started; home the mount before moving it")
     :home(position) => {
