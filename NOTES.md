@@ -38,8 +38,7 @@
   position that it recorded.
 - The drive is taken to be standing still whenever the controller starts.
 - An interrupted move isn't resumed.
-- Every recovery that finds the mount somewhere new is journaled, even from a simulated reading, so
-  small drifts don't add up.
+- Every recovery that finds the mount somewhere new is journaled, so small drifts don't add up.
 - A leg that doesn't end exactly where it was sent ends the move. The mount doesn't need homing.
 - Homing that's interrupted may leave the mount needing to be homed, even if it didn't before.
 - `point` goes clockwise when both ways are as short. It never falls back on the other way, and

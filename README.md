@@ -35,7 +35,7 @@ and clockwise is positive. With 360 counts to a turn, they're degrees:
 | `axis DIR home POSITION` | Says where the mount really is. The encoder has to agree |
 | `axis DIR move TARGET [--via POSITION]...` | Slews to an unwrapped position, through any waypoints |
 | `axis DIR point BEARING [--way shortest\|cw\|ccw]` | Slews to an angle within one turn |
-| `axis DIR recover [--encoder READING]` | Shows the recovered position. `--encoder` simulates a reading |
+| `axis DIR recover [--encoder READING]` | Shows the recovered position. `--encoder` tries a simulated reading: the position isn't kept, but a disagreement is |
 | `axis DIR push COUNTS` | Turns the simulated mount without the controller knowing |
 
 `move` and `point` recover the position first. With `--crash-after COUNTS`, the program dies once
@@ -70,6 +70,7 @@ The proofs cover the controller, from the `Drive` port on one side to the log li
   then, and only a failing disk can stop it. That's still so after a crash in the recovery itself.
 - A reading that fits no allowed position, or two, is always a disagreement. It's journaled unless
   the disk refuses that entry, and then the failure says so.
+- A position that comes from `recover --encoder` is never journaled.
 - While the journal says that the position is unknown, recovery fails and nothing is sent. Only the
   `home` command ends that, with the position that the operator gave, and only if the encoder and
   the limits agree with it.

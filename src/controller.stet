@@ -107,6 +107,21 @@ pub fn recover(edit journal: Journal) -> Position {
     }
   }
 
+  position = locate(edit journal)
+  if entry_for(position, journal.latest) is some(entry) { journal.append(entry) }
+  position
+}
+
+// Returns the position that the encoder shows, and journals nothing but a disagreement.
+pub fn locate(edit journal: Journal) -> Position {
+  claim journal.axis == old journal.axis
+  claim if succeeds {
+    (old journal.latest).expected() is some(expected)
+      and last Drive.read_encoder returned :reads(reading)
+      and journal.axis.agrees(result, expected, reading)
+      and Journal.append never called
+  }
+
   expected = journal.latest.expected() else fail NeedsHoming.not_homed
   reading = read_encoder(journal.axis)
   position = journal.axis.unwrap(expected, reading) else {
@@ -118,7 +133,6 @@ pub fn recover(edit journal: Journal) -> Position {
     fail NeedsHoming.disagreement(expected, reading, true)
   }
 
-  if entry_for(position, journal.latest) is some(entry) { journal.append(entry) }
   position
 }
 
@@ -199,6 +213,7 @@ pub fn move(edit journal: Journal, waypoints: [Int], target: Int) {
   for index, stop in stops {
     invariant last recover returned position and journal.latest.says_at(position)
     invariant slew_to.calls.size == index and slew_to never failed and recover never failed
+    invariant journal.axis == old journal.axis and journal.axis.allows(position)
     invariant index == 0 or position == stops[index - 1]
 
     slew_to(edit journal, position, stop, target)

@@ -20,7 +20,14 @@ claim before controller.slew_to(_, from) {
 // There's no way to the drive but `slew_to`, whose claims say what it may send, and no way into the
 // journal but through the controller.
 claim never uses Drive.send except [controller.slew_to]
-claim never uses Journal.append except [controller.slew_to, controller.recover, controller.home]
+
+claim never uses Journal.append except [
+  controller.slew_to,
+  controller.recover,
+  controller.locate,
+  controller.home,
+]
+
 claim never uses controller.home except [perform]
 
 // Journals the azimuth moves of a simulated antenna mount, and recovers its position after a crash.
@@ -146,8 +153,7 @@ fn perform(edit log: Journal, folder: Path, command: Command) {
     command is :point(given, options) and given == bearing and options.way == way
   }
 
-  // A simulated reading says nothing of where the mount is, so it never gives the journal a
-  // position.
+  // A simulated reading isn't where the mount is, so it never gives the journal a position.
   claim before Journal.append(_, entry) {
     if command is :recover(options) and options.encoder is not none { entry is :lost }
   }
@@ -173,9 +179,14 @@ fn perform(edit log: Journal, folder: Path, command: Command) {
 
       Console.print("the mount is really at {position}")
     }
-    :recover(_) => {
+    :recover(recover) => {
       found = log.latest
-      position = controller.recover(edit log)
+      position = if recover.encoder is none {
+        controller.recover(edit log)
+      } else {
+        controller.locate(edit log)
+      }
+
       Console.print("journal {describe(found)}")
       print_position(log.axis, position)
     }

@@ -135,13 +135,13 @@ test "a mount that's blown past its limit needs homing" with scenarios {
   })
 }
 
-test "a simulated reading is treated as a real one" with scenarios {
+test "a simulated reading is unwrapped or refused as a real one is" with scenarios {
   with_mount(() => {
     expect run_command("az recover --encoder 350")
       == printed("journal ends with homing at 0\nposition -10 (turn -1, encoder 350)")
     expect run_command("az recover --encoder 360")
       == failed(4, "the encoder gave 360, which isn't within one turn")
-    expect run_command("az recover --encoder 170").exit_code == 3
+    expect run_command("az recover --encoder 180").exit_code == 3
     expect run_command("az recover").exit_code == 3
   })
 }
