@@ -83,6 +83,17 @@ test "a disagreement that the disk refuses is still reported, as not recorded" w
   })
 }
 
+test "an entry that the disk refuses is reported as the journal's failure" with scenarios {
+  command = each("move 10", "point 10", "home 360", "recover")
+  with_mount(() => {
+    expect run_command("az push 1").exit_code == 0 and run_command("az recover").exit_code == 0
+    expect run_command("az push -1").exit_code == 0
+    scenarios.set_disk_fault(:full)
+    failure = run_command("az {command}")
+    expect failure.exit_code == 4 and failure.stderr.contains("axis: the journal failed: ")
+  })
+}
+
 test "a mount that can't be read is a fault of the drive" with scenarios {
   with_mount(() => {
     write_file("az/simulated-mount", "north")
