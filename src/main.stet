@@ -259,7 +259,7 @@ fn journal_failure(reason: error.Error) -> Failure {
   message = if reason.cause is :damaged {
     "the journal is damaged; move its files aside, run init, and home the mount"
   } else {
-    reason.operator_message()
+    "the journal failed: {reason.operator_message()}"
   }
 
   Failure { exit: :fault, message }
