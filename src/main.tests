@@ -315,9 +315,16 @@ test "whatever fails, the mount is homed completely or not at all" with scenario
   })
 }
 
-// Runs `check` once for each byte of the journal, with just that byte damaged.
+// Runs `check` once for each byte of the log, with just that byte damaged. One byte mustn't mislead
+// the controller even if the count is no help.
 fn for_each_damaged_byte(check: fn()) {
   power_loss()
+  count = if each(true, false) {
+    read_file("az/journal.count") else panic("it has a count")
+  } else {
+    "0"
+  }
+
   names = ["az/journal.0", "az/journal.1"]
   intact = names.map(name => read_file_bytes(name) else panic("the log has two files"))
   for file, contents in intact {
@@ -329,6 +336,7 @@ fn for_each_damaged_byte(check: fn()) {
         write_file(name, if other == file { damaged } else { intact[other] })
       }
 
+      write_file("az/journal.count", count)
       check()
     }
   }

@@ -61,7 +61,7 @@ test "checkpoints keep the log small, and keep the axis and the latest entry" {
   // The log pads its file with zeros, to reserve room for later records.
   expect Fs.files.values().sum(contents => contents.count(byte => byte != 0)) < 1_000
   reopened = open("az")
-  expect reopened.axis == degrees and reopened.latest == :recovered(500)
+  expect reopened.axis == degrees and reopened.latest == :recovered(500) and reopened.count == 501
 }
 
 test "records that are unreadable or out of order are damage" {
