@@ -8,8 +8,10 @@
    the limits has that reading and lies within half a turn of what the journal expects. It also
    refuses a tie, where two allowed positions are each exactly half a turn away.
    **So a mount that's turned more than half a turn behind the controller's back can be recovered
-   a whole turn out,** and no reading can show it. Home it after any such work. A tolerance well
-   under half a turn would catch more of these. Does the owner want one?
+   a whole turn out,** and no reading can show it. Home it after any such work. With a leg open it
+   takes less. In degrees, after a crash at the end of a leg from 0 to 90, a push of 140 is
+   recovered as -130 and not 230. One false reading from the encoder can do the same. A tolerance
+   well under half a turn would catch more of these. Does the owner want one?
 2. **Which path to an allowed target could pass outside the limits?** A direct slew between two
    allowed positions never does. We take it to mean a move through waypoints, or a turn to a
    bearing in a given direction, and offer both.
@@ -19,6 +21,13 @@
    come back into agreement, the mount moves without homing, against rule 5.** A restart can't tell
    this from an ordinary crash, which rule 3 has to recover from. Is that acceptable, or should a
    second store, or the drive itself, latch the fault?
+4. **Should a `home` that's refused make the position unknown?** Today it changes nothing, so that a
+   typo costs nothing. But say the journal has 400, the mount is turned by hand to 760, and the limit
+   is 540. `home 760` is refused, **and `move 540` then drives the mount to 900.** The alternative is
+   to need homing after any `home` that's refused, or after one that the encoder agrees with.
+5. **Can the drive still be turning when the controller starts?** We take it to be standing still,
+   as the simulated one always is. If a real one finishes its leg after a crash, the next leg would
+   start from a stale reading, and could pass a limit. The `Drive` port would then need a way to stop.
 
 ## Rules that must always hold
 
@@ -36,7 +45,6 @@
   be turned back inside by hand first.
 - While a leg is open, the journal expects the middle of that leg. Otherwise it expects the last
   position that it recorded.
-- The drive is taken to be standing still whenever the controller starts.
 - An interrupted move isn't resumed.
 - Every recovery that finds the mount somewhere new is journaled, so small drifts don't add up.
 - A leg that doesn't end exactly where it was sent ends the move. The mount doesn't need homing.
@@ -50,5 +58,5 @@
   trusted, and gets one with its next entry.
 - An axis can't be changed after `init`. A turn is at least 4 counts, and neither a turn nor a limit
   can be more than 10^18 counts.
-- The journal isn't a full history: it's cut back to its latest entry after about 64 KB.
+- The journal isn't a full history: it's cut back to its latest entry after 64 to about 100 KB.
 - The simulated mount starts at 0, and its true position is in DIR/simulated-mount.

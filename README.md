@@ -45,11 +45,15 @@ The exit code is 1 for a refusal, 2 for wrong usage, 3 if the mount needs homing
 or the drive failed, and 5 after a simulated crash.
 
 **Home the mount if it may have been turned by hand, or if DIR was restored from a backup.**
+Don't move it until `home` has succeeded, since one that fails can leave the old position in force.
 A single-turn encoder can't show that the mount is a whole turn from where the journal has it.
 
 ## What's proved
 
 The proofs cover the controller, from the `Drive` port on one side to the log library on the other.
+They're about where the controller believes the mount is. That can be a whole turn out, and a move
+can then pass a cable limit, if the encoder misreads or something else turns the mount too far. Too
+far is half a turn, or three eighths of a turn if a crash left a leg open.
 
 **Sending**
 - A leg is only sent to the drive just after the log has confirmed that leg's entry.
@@ -79,8 +83,8 @@ The proofs cover the controller, from the `Drive` port on one side to the log li
 - Every entry reads back as it was written. A checkpoint is given the axis and the latest entry.
 - Opening the journal gives the axis and the last entry that the log library replays, and fails
   rather than pass over one that can't be read.
-- Each entry is counted in a second file, once the log has it. A log with fewer entries than that
-  count isn't opened. Saving and reading that file, and the count at replay, are only tested.
+- Each entry is counted once the log has it, and a log that has fewer entries than were counted
+  isn't opened. Keeping the count in its file, and counting the log's entries, are only tested.
 
 ## What's only tested
 
@@ -96,8 +100,7 @@ The proofs cover the controller, from the `Drive` port on one side to the log li
 - Each reading of the encoder is within one turn, and each leg ended where it was sent.
 - Each record that's replayed is an entry, and the axis comes first and only once.
 
-Nothing can check that the mount wasn't turned by over half a turn without the controller. And a
-disagreement that never reached the disk is forgotten at the next start (see NOTES.md).
+A disagreement that never reached the disk is forgotten at the next start (see NOTES.md).
 
 ## The code
 
