@@ -61,6 +61,18 @@ test "a new mount has to be homed where the encoder agrees" with scenarios {
   })
 }
 
+test "a refused homing doesn't leave the old position in force" with scenarios {
+  with_mount(() => {
+    expect run_command("az move 400").exit_code == 0
+    expect run_command("az push 360").exit_code == 0
+    expect run_command("az home 760").exit_code == 1
+
+    refusal = run_command("az move 540")
+    expect true_position() == 760
+    expect refusal == failed(3, "manual homing needed: the position isn't known")
+  })
+}
+
 test "a journal is started just once, and with a sound axis" with scenarios {
   with_mount(() => {
     expect run_command(init) == failed(1, "there's already a journal")
