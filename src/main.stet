@@ -153,6 +153,15 @@ fn perform(edit log: Journal, folder: Path, command: Command) {
     command is :point(given, options) and given == bearing and options.way == way
   }
 
+  // Once an operator has given a position, the old one is gone, unless the disk refuses to say so.
+  claim if command is :home(given) {
+    if succeeds {
+      log.latest.says_at(given)
+    } else {
+      log.latest.expected() is none or fails error.Error and Journal.append failed _
+    }
+  }
+
   // A simulated reading isn't where the mount is, so it never gives the journal a position.
   claim before Journal.append(_, entry) {
     if command is :recover(options) and options.encoder is not none { entry is :lost }
