@@ -21,11 +21,7 @@
    come back into agreement, the mount moves without homing, against rule 5.** A restart can't tell
    this from an ordinary crash, which rule 3 has to recover from. Is that acceptable, or should a
    second store, or the drive itself, latch the fault?
-4. **Should a `home` that's refused make the position unknown?** Today it changes nothing, so that a
-   typo costs nothing. But say the journal has 400, the mount is turned by hand to 760, and the limit
-   is 540. `home 760` is refused, **and `move 540` then drives the mount to 900.** The alternative is
-   to need homing after any `home` that's refused, or after one that the encoder agrees with.
-5. **Can the drive still be turning when the controller starts?** We take it to be standing still,
+4. **Can the drive still be turning when the controller starts?** We take it to be standing still,
    as the simulated one always is. If a real one finishes its leg after a crash, the next leg would
    start from a stale reading, and could pass a limit. The `Drive` port would then need a way to stop.
 
@@ -38,6 +34,7 @@
 4. The mount is never sent outside the cable wrap limits. A move whose target or path is outside
    them is refused before any of it is made.
 5. Once the journal and the encoder disagree, nothing moves until an operator homes the mount.
+6. After a `home` that's refused, nothing moves until a `home` succeeds.
 
 ## Other rules
 
@@ -48,7 +45,10 @@
 - An interrupted move isn't resumed.
 - Every recovery that finds the mount somewhere new is journaled, so small drifts don't add up.
 - A leg that doesn't end exactly where it was sent ends the move. The mount doesn't need homing.
-- Homing that's interrupted may leave the mount needing to be homed, even if it didn't before.
+- `home` gives up the old position before it looks at the new one. If the encoder then fails, the
+  message says that the mount now needs homing, as a refusal's does.
+- A `home` that's killed, or whose journal fails, may leave the old position, none, or the new one
+  if that was allowed.
 - `point` goes clockwise when both ways are as short. It never falls back on the other way, and
   doesn't move if the mount already faces the bearing. It chooses its target and starts its first
   leg from the same reading.

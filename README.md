@@ -45,8 +45,11 @@ The exit code is 1 for a refusal, 2 for wrong usage, 3 if the mount needs homing
 or the drive failed, and 5 after a simulated crash.
 
 **Home the mount if it may have been turned by hand, or if DIR was restored from a backup.**
-Don't move it until `home` has succeeded, since one that fails can leave the old position in force.
 A single-turn encoder can't show that the mount is a whole turn from where the journal has it.
+
+If `home` is refused, even for a typo, or the encoder fails during it, the mount needs homing until
+a `home` succeeds. If it's killed, or says that the journal failed, the old position may still be in
+force, so run it again before you move the mount.
 
 ## What's proved
 
@@ -78,6 +81,7 @@ far is half a turn, or three eighths of a turn if a crash left a leg open.
 - While the journal says that the position is unknown, recovery fails and nothing is sent. Only the
   `home` command ends that, with the position that the operator gave, and only if the encoder and
   the limits agree with it.
+- A `home` that fails leaves the position unknown, unless it fails because the disk refused an entry.
 
 **The journal**
 - Every entry reads back as it was written. A checkpoint is given the axis and the latest entry.

@@ -146,6 +146,7 @@ fn entry_for(position: Position, latest: Entry) -> Entry? {
 }
 
 // Takes an operator's word for the whole turns, if the limits and the encoder allow `position`.
+// Whether or not they do, the old position is given up.
 pub fn home(edit journal: Journal, position: Int) {
   claim if succeeds {
     journal.latest.says_at(position)
@@ -154,25 +155,40 @@ pub fn home(edit journal: Journal, position: Int) {
       and journal.axis.reading_at(position) == reading
   }
 
-  // Nothing is journaled for a position that's refused, and one that fits is never refused.
+  // The old position goes first, so a crash while waiting for the encoder can't leave it in force.
+  claim before Drive.read_encoder {
+    (old journal).latest.expected() is none
+      or last Journal.append(_, entry) returned _ and entry is :lost
+  }
+
+  // A position that's refused is never journaled, and one that fits is never refused.
   claim before Journal.append(_, entry) {
-    (old journal).axis.allows(position)
-      and encoder_shows((old journal).axis, position)
-      and Drive.read_encoder called
-      and (entry is :lost or entry.says_at(position))
+    entry is :lost
+      or entry.says_at(position)
+        and (old journal).axis.allows(position)
+        and encoder_shows((old journal).axis, position)
+        and Drive.read_encoder called
   }
 
   claim if fails and journal.axis.allows(position) and encoder_shows(journal.axis, position) {
     Journal.append failed _
   }
 
-  if not journal.axis.allows(position) { fail slew.OutsideLimits.target(position) }
-  reading = read_encoder(journal.axis)
-  if journal.axis.reading_at(position) != reading { fail WrongHome { position, reading } }
-
-  // The log drops a damaged last record. That mustn't bring back a turn that was just corrected.
   if journal.latest.expected() is not none { journal.append(:lost) }
+
+  // The log drops a damaged last record, so either way a second entry follows that one.
+  check_home(journal.axis, position) catch refusal {
+    journal.append(:lost) catch _ {}  // The position is unknown even if this fails.
+    fail refusal
+  }
+
   journal.append(:homed(position))
+}
+
+fn check_home(axis: Axis, position: Int) {
+  if not axis.allows(position) { fail slew.OutsideLimits.target(position) }
+  reading = read_encoder(axis)
+  if axis.reading_at(position) != reading { fail WrongHome { position, reading } }
 }
 
 // Slews through each waypoint to `target`. The whole route is checked before any of it is sent.

@@ -38,10 +38,24 @@ test "homing has to agree with the encoder and the limits" {
   var log = homed_at(400)
   expect home(edit log, 41) fails WrongHome { position: 41, reading: 40 }
   expect home(edit log, 760) fails slew.OutsideLimits.target(760)
-  expect recover(edit log) == 400
+  expect recover(edit log) fails NeedsHoming.not_homed
 
   home(edit log, -320)
   expect recover(edit log) == -320
+}
+
+test "an encoder that fails during homing leaves the position unknown" {
+  var log = homed_at(400)
+  Drive.read_encoder.answer_next(each(:reads(360), :reads(-1), :failed("no signal"), :timed_out))
+  expect home(edit log, 400) fails DriveFault
+  expect recover(edit log) fails NeedsHoming.not_homed
+}
+
+test "a refused homing is journaled even if its second copy can't be" {
+  var log = homed_at(400)
+  Disk.syncs_before_failure = syncs_per_entry
+  expect home(edit log, 760) fails slew.OutsideLimits.target(760)
+  expect log.latest == :lost
 }
 
 test "a mount that hasn't moved adds nothing to the journal" {

@@ -110,7 +110,7 @@ fn run(folder: Path, command: Command) fails Failure {
 
   axis = log.axis
   with Drive = mount_for(command, folder, axis) { perform(edit log, folder, command) } catch e {
-    fail match e {
+    var failure = match e {
       OutsideLimits(outside) => limits_failure(outside, axis)
       WrongHome(wrong) => wrong_home_failure(wrong, axis)
       NotABearing(_) => Failure {
@@ -119,8 +119,11 @@ fn run(folder: Path, command: Command) fails Failure {
       }
       NeedsHoming(reason) => homing_failure(reason)
       DriveFault(fault) => drive_failure(fault)
-      error.Error(reason) => journal_failure(reason)
+      error.Error(reason) => fail journal_failure(reason)
     }
+
+    if command is :home(_) { failure.message.add("; the mount now needs homing") }
+    fail failure
   }
 }
 
@@ -158,7 +161,7 @@ fn perform(edit log: Journal, folder: Path, command: Command) {
     if succeeds {
       log.latest.says_at(given)
     } else {
-      log.latest.expected() is none or fails error.Error and Journal.append failed _
+      if fails error.Error { Journal.append failed _ } else { log.latest.expected() is none }
     }
   }
 

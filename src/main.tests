@@ -55,7 +55,8 @@ test "a new mount has to be homed where the encoder agrees" with scenarios {
   scenarios.run(main, autostart: false, () => {
     expect run_command(init).stdout == "journal started; home the mount before moving it\n"
     expect run_command("az move 1") == failed(3, "manual homing needed: the position isn't known")
-    expect run_command("az home 5") == failed(1, "the encoder reads 0, but at 5 it would read 5")
+    expect run_command("az home 5")
+      == failed(1, "the encoder reads 0, but at 5 it would read 5; the mount now needs homing")
     expect run_command("az push 360") == printed("the mount is really at 360")
     expect run_command("az home 360") == printed("position 360 (turn 1, encoder 0)")
   })
@@ -70,6 +71,40 @@ test "a refused homing doesn't leave the old position in force" with scenarios {
     refusal = run_command("az move 540")
     expect true_position() == 760
     expect refusal == failed(3, "manual homing needed: the position isn't known")
+  })
+}
+
+test "whatever stops a homing, it says so, and nothing moves until one succeeds" with scenarios {
+  (position, mount, exit_code, why) = each(
+    (760, "40", 1, "760 is outside the cable wrap limits, -540 to 540"),
+    (41, "40", 1, "the encoder reads 40, but at 41 it would read 41"),
+    (40, "north", 4, "the drive failed: simulated-mount doesn't hold a number"),
+  )
+
+  has_open_leg = each(false, true)
+  with_mount(() => {
+    _ = run_command(if has_open_leg { "az move 90 --crash-after 40" } else { "az move 40" })
+    write_file("az/simulated-mount", mount)
+    expect run_command("az home {position}")
+      == failed(exit_code, "{why}; the mount now needs homing")
+
+    write_file("az/simulated-mount", "40")
+    power_loss()
+    for command in ["move 10", "point 10", "recover", "recover --encoder 40"] {
+      expect run_command("az {command}").exit_code == 3 and true_position() == 40
+    }
+
+    expect run_command("az home 40").exit_code == 0
+    expect run_command("az move 10").exit_code == 0 and true_position() == 10
+  })
+}
+
+test "a wrong use of home changes nothing" with scenarios {
+  arguments = each("", " north", " 0 0", " 99999999999999999999")
+  with_mount(() => {
+    expect run_command("az home{arguments}").exit_code == 2
+    expect run_command("az recover")
+      == printed("journal ends with homing at 0\nposition 0 (turn 0, encoder 0)")
   })
 }
 
@@ -96,7 +131,7 @@ test "a disagreement that the disk refuses is still reported, as not recorded" w
 }
 
 test "an entry that the disk refuses is reported as the journal's failure" with scenarios {
-  command = each("move 10", "point 10", "home 360", "recover")
+  command = each("move 10", "point 10", "home 360", "home 760", "home 5", "recover")
   with_mount(() => {
     expect run_command("az push 1").exit_code == 0 and run_command("az recover").exit_code == 0
     expect run_command("az push -1").exit_code == 0
@@ -327,6 +362,17 @@ test "whatever fails, the mount is homed completely or not at all" with scenario
   })
 }
 
+test "whatever fails, a homing is only refused once the old position is gone" with scenarios {
+  has_checkpoint = each(false, true)
+  with_journal(has_checkpoint, () => {
+    first_try = simulate(() => run_command("az home 760"))
+    if first_try.exit_code != 1 { expect run_command("az home 760").exit_code == 1 }
+
+    power_loss()
+    expect run_command("az move 10").exit_code == 3 and true_position() == 0
+  })
+}
+
 // Runs `check` once for each byte of the log, with just that byte damaged. One byte mustn't mislead
 // the controller even if the count is no help.
 fn for_each_damaged_byte(check: fn()) {
@@ -365,9 +411,10 @@ test "a damaged byte in the journal never brings back a turn that homing correct
   })
 }
 
-test "a damaged byte in the journal never undoes a disagreement" with scenarios {
+test "a damaged byte never undoes a disagreement or a refused homing" with scenarios {
+  (command, exit_code) = each(("recover --encoder 180", 3), ("home 760", 1))
   with_mount(() => {
-    expect run_command("az recover --encoder 180").exit_code == 3
+    expect run_command("az {command}").exit_code == exit_code
     for_each_damaged_byte(() => {
       expect run_command("az move 10").exit_code is 3 | 4 and true_position() == 0
     })
