@@ -83,11 +83,17 @@ pub fn recover(edit journal: Journal) -> Position {
 
   claim before Journal.append(_, entry) { entry is not :homed(_) }
 
-  // A reading that fits no allowed position, or two, is always reported as a disagreement.
+  // A reading is a disagreement just when it fits no allowed position, or two, or one that's beyond
+  // the tolerance.
   claim if (old journal.latest).expected() is some(expected)
       and last Drive.read_encoder returned :reads(reading)
       and journal.axis.is_reading(reading) {
-    (journal.axis.unwrap(expected, reading) is none) == fails NeedsHoming.disagreement(_, _, _)
+    if journal.axis.unwrap(expected, reading) is some(found)
+        and (old journal.latest).tolerates(journal.axis, found) {
+      never fails NeedsHoming.disagreement(_, _, _)
+    } else {
+      fails NeedsHoming.disagreement(_, _, _)
+    }
   }
 
   // So a mount that has drifted is found too, if its reading fits.
@@ -124,16 +130,17 @@ pub fn locate(edit journal: Journal) -> Position {
 
   expected = journal.latest.expected() else fail NeedsHoming.not_homed
   reading = read_encoder(journal.axis)
-  position = journal.axis.unwrap(expected, reading) else {
-    journal.append(:lost) catch _ { fail NeedsHoming.disagreement(expected, reading, false) }
-
-    // The log drops a damaged last record, so a second copy keeps that from undoing the first. If
-    // this one fails, the disagreement is still journaled.
-    journal.append(:lost) catch _ {}
-    fail NeedsHoming.disagreement(expected, reading, true)
+  if journal.axis.unwrap(expected, reading) is some(position)
+      and journal.latest.tolerates(journal.axis, position) {
+    return position
   }
 
-  position
+  journal.append(:lost) catch _ { fail NeedsHoming.disagreement(expected, reading, false) }
+
+  // The log drops a damaged last record, so a second copy keeps that from undoing the first. If
+  // this one fails, the disagreement is still journaled.
+  journal.append(:lost) catch _ {}
+  fail NeedsHoming.disagreement(expected, reading, true)
 }
 
 // Returns the entry that records finding the mount at `position`, or none if `latest` says so.

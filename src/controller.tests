@@ -22,8 +22,8 @@ with Drive = FakeMount {}, Fs, Disk, FileInfo, FileControl = FakeDisk.new()
 // An entry has one sync for the log, and then two for its count.
 const syncs_per_entry = 3
 
-fn homed_at(position: Int) -> Journal {
-  var log = journal.create("az", degrees)
+fn homed_at(position: Int, tolerance: Int? = none) -> Journal {
+  var log = journal.create("az", Axis { ..degrees, tolerance })
   Drive.position = position
   home(edit log, position)
   log
@@ -70,6 +70,27 @@ test "drifts that add up to over a turn are followed" {
     Drive.position += 170
     expect recover(edit log) == Drive.position
   }
+}
+
+test "drifts that are each within the tolerance are followed" {
+  var log = homed_at(0, tolerance: 10)
+  for _ in 0..5 {
+    Drive.position += 10
+    expect recover(edit log) == Drive.position
+  }
+}
+
+test "the tolerance doesn't widen the limits" {
+  var log = homed_at(535, tolerance: 10)
+  Drive.position = 541
+  expect recover(edit log) fails NeedsHoming.disagreement(535, 181, true)
+}
+
+test "the tolerance doesn't apply to homing" {
+  var log = homed_at(0, tolerance: 0)
+  Drive.position = 500
+  home(edit log, 500)
+  expect recover(edit log) == 500
 }
 
 test "an unfinished leg is closed where the mount stopped" {
@@ -216,6 +237,28 @@ test "a jam ends the move, and the position is still known" {
   Drive.jams_at = 100
   expect move(edit log, [], 500) fails DriveFault.missed(Leg { from: 90, to: 180 }, 100)
   expect leg_ends() == [90, 180] and log.latest == :recovered(100)
+}
+
+test "a jam is accepted anywhere on its leg, whatever the tolerance" {
+  var log = homed_at(0, tolerance: 0)
+  Drive.jams_at = 100
+  expect move(edit log, [], 500) fails DriveFault.missed(Leg { from: 90, to: 180 }, 100)
+  expect log.latest == :recovered(100)
+}
+
+test "a leg that ends too far off is a disagreement, and one that doesn't only ends the move" {
+  var log = homed_at(0, tolerance: 10)
+  end = each(-11, -10, 100, 101)
+  for reading in [0, end.floor_mod(360)] { Drive.read_encoder.answer_next(:reads(reading)) }
+  if end is -10 | 100 {
+    expect move(edit log, [], 500) fails DriveFault.missed(Leg { from: 0, to: 90 }, end)
+    expect log.latest == :recovered(end)
+  } else {
+    expect move(edit log, [], 500) fails NeedsHoming.disagreement(45, end.floor_mod(360), true)
+    expect log.latest == :lost
+  }
+
+  expect leg_ends() == [90]
 }
 
 test "a drive that fails leaves its leg open, to be recovered later" {

@@ -6,7 +6,7 @@ import cli
 import error
 import io
 import system
-import axis/axis { Axis, CountsPerTurn, Position }
+import axis/axis { Axis, CountsPerTurn, Position, is_tolerance }
 import axis/slew { OutsideLimits, Way }
 import journal/journal { Journal, OpenError }
 import ./controller { Drive, DriveFault, NeedsHoming, NotABearing, WrongHome }
@@ -46,7 +46,10 @@ data Init {
   counts_per_turn: CountsPerTurn,  // the encoder's counts in one turn
   min: Position,                   // the counterclockwise cable wrap limit
   max: Position,                   // the clockwise cable wrap limit
-} where min <= max, "--min is above --max"
+  tolerance: Int?,                 // need homing if the mount is found farther off than this
+}
+  where min <= max, "--min is above --max",
+    is_tolerance(tolerance, counts_per_turn), "--tolerance is from 0 to a quarter turn"
 
 data Move {
   via: List<Int>,          // pass through this position first
@@ -65,7 +68,7 @@ data Recover {
 type Distance = Int where it >= 0
 
 Options is cli.Cli { folder as "DIR", command as "COMMAND" }
-Init is cli.Cli
+Init is cli.Cli { tolerance as "--tolerance COUNTS" }
 
 Move is cli.Cli {
   via as "--via POSITION", crash_after as "--crash-after COUNTS"
@@ -117,7 +120,7 @@ fn run(folder: Path, command: Command) fails Failure {
         exit: :wrong_usage,
         message: "a bearing is from 0 to {axis.counts_per_turn - 1}",
       }
-      NeedsHoming(reason) => homing_failure(reason)
+      NeedsHoming(reason) => homing_failure(reason, axis)
       DriveFault(fault) => drive_failure(fault)
       error.Error(reason) => fail journal_failure(reason)
     }
@@ -133,6 +136,7 @@ fn open_journal(folder: Path, command: Command) -> Journal {
     counts_per_turn: init.counts_per_turn,
     min: init.min,
     max: init.max,
+    tolerance: init.tolerance,
   })
 }
 
@@ -243,12 +247,13 @@ fn wrong_home_failure(wrong: WrongHome, axis: Axis) -> Failure {
   }
 }
 
-fn homing_failure(reason: NeedsHoming) -> Failure {
+fn homing_failure(reason: NeedsHoming, axis: Axis) -> Failure {
   why = match reason {
     :not_homed => "the position isn't known"
     :disagreement(
       expected, reading, is_journaled,
     ) => "the encoder reads {reading}, which doesn't single out an allowed position within half a turn of {expected}"
+      + (axis.tolerance.map(counts => " and within the {counts}-count tolerance") else "")
       + if is_journaled { "" } else { ", and the journal couldn't record that" }
   }
 

@@ -11,9 +11,12 @@ import server/scenarios {
 const init = "az init --counts-per-turn 360 --min -540 --max 540"
 
 // Runs a scene with a mount that counts in degrees, and has been homed at 0.
-fn with_mount(scene: fn()) {
+fn with_mount(scene: fn()) { with_tolerance(none, scene) }
+
+fn with_tolerance(tolerance: Int?, scene: fn()) {
+  option = tolerance.map(counts => " --tolerance {counts}") else ""
   scenarios.run(main, autostart: false, () => {
-    expect run_command(init).exit_code == 0
+    expect run_command("{init}{option}").exit_code == 0
     expect run_command("az home 0") == printed("position 0 (turn 0, encoder 0)")
     scene()
   })
@@ -163,7 +166,7 @@ test "a crash partway through a long slew is recovered on the right turn" with s
 test "a crash at the start, middle or end of any leg is recovered" with scenarios {
   travel = each(0, 1, 89, 90, 91, 180, 359, 360, 361, 539, 540)
   direction = each(1, -1)
-  with_mount(() => {
+  with_tolerance(each(none, 0), () => {
     expect run_command("az move {540 * direction} --crash-after {travel}").exit_code == 5
     expect true_position() == travel * direction
     expect run_command("az recover").stdout.contains("position {travel * direction} (")
@@ -215,6 +218,68 @@ test "trying out readings doesn't put a mount that never moved on another turn" 
   })
 }
 
+test "a tolerance is from 0 to a quarter turn, rounded down" with scenarios {
+  scenarios.run(main, autostart: false, () => {
+    start = "init --counts-per-turn 363 --min -540 --max 540 --tolerance"
+    for counts in [-1, 91, Int.max_value(), Int.min_value()] {
+      expect run_command("az {start} {counts}")
+        == failed(2, "--tolerance is from 0 to a quarter turn (see --help)")
+    }
+
+    expect run_command("az {start} 1.5").exit_code == 2
+    expect read_file("az/journal.0") is none
+    expect run_command("az {start} 90").exit_code == 0
+    expect run_command("el {start} 0").exit_code == 0
+  })
+}
+
+test "a reading is accepted up to the tolerance beyond an open leg" with scenarios {
+  with_tolerance(10, () => {
+    expect run_command("az move 500 --crash-after 400").exit_code == 5
+    expect run_command("az recover --encoder 100") == printed(
+      "journal ends in a leg from 360 to 450, of a move to 500\nposition 460 (turn 1, encoder 100)"
+    )
+
+    expect run_command("az recover --encoder 101") == failed(
+      3,
+      "manual homing needed: the encoder reads 101, which doesn't single out an allowed position within half a turn of 405 and within the 10-count tolerance",
+    )
+
+    expect run_command("az home 400") == printed("position 400 (turn 1, encoder 40)")
+    expect run_command("az home 760")
+      == failed(1, "760 is outside the cable wrap limits, -540 to 540; the mount now needs homing")
+
+    expect run_command("az move 540") == failed(3, "manual homing needed: the position isn't known")
+  })
+}
+
+test "a push after a crash doesn't put a mount with a tolerance on another turn" with scenarios {
+  with_tolerance(10, () => {
+    expect run_command("az move 90 --crash-after 90").exit_code == 5
+    expect run_command("az push 140").exit_code == 0
+    expect run_command("az recover").exit_code == 3
+    expect run_command("az move 540").exit_code == 3 and true_position() == 230
+  })
+}
+
+test "every command that recovers stops beyond the tolerance, until homing" with scenarios {
+  command = each("recover", "move 50", "point 50")
+  push = each(11, -11, 180)
+  with_tolerance(10, () => {
+    expect run_command("az push {push}").exit_code == 0
+    refusal = run_command("az {command}")
+    expect refusal.exit_code == 3 and true_position() == push
+    expect refusal.stderr.contains("reads {push.floor_mod(360)},")
+    expect refusal.stderr.contains("10-count tolerance")
+
+    expect run_command("az push {-push}").exit_code == 0
+    expect run_command("az {command}").exit_code == 3 and true_position() == 0
+    expect run_command("az home 0").exit_code == 0
+    expect run_command("az push 10").exit_code == 0
+    expect run_command("az {command}").exit_code == 0
+  })
+}
+
 test "the simulated mount can't be pushed out of range" with scenarios {
   with_mount(() => {
     expect run_command("az push 1").exit_code == 0
@@ -245,7 +310,7 @@ fn recovers_true_position() -> Bool {
 }
 
 test "whatever fails during a slew, the restart finds the true position" with scenarios {
-  with_mount(() => {
+  with_tolerance(each(none, 0), () => {
     simulate(() => { _ = run_command("az move 400 --via -20") })
     expect recovers_true_position()
     expect run_command("az move -100").exit_code == 0 and true_position() == -100
@@ -253,7 +318,7 @@ test "whatever fails during a slew, the restart finds the true position" with sc
 }
 
 test "whatever fails during a recovery, the next one finds the true position" with scenarios {
-  with_mount(() => {
+  with_tolerance(each(none, 0), () => {
     expect run_command("az move 500 --crash-after 400").exit_code == 5
     simulate(() => { _ = run_command("az recover") })
     expect true_position() == 400 and recovers_true_position()

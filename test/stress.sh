@@ -20,8 +20,20 @@ most=1000000000000000000
 expect_true_position largest
 grep -qF 'position -999999999999999998 (turn -1, encoder 2)' out
 
+quarter=250000000000000000
+"$PROGRAM" loosest init --counts-per-turn $most --min -$most --max $most --tolerance $quarter
+"$PROGRAM" loosest push -$most
+"$PROGRAM" loosest home -$most
+"$PROGRAM" loosest move $most --crash-after $quarter && exit 1
+"$PROGRAM" loosest push $quarter
+"$PROGRAM" loosest recover --encoder 500000000000000000
+"$PROGRAM" loosest recover --encoder 500000000000000001 2> err && exit 1
+grep -qF "$quarter-count tolerance" err
+"$PROGRAM" loosest home -500000000000000000
+expect_true_position loosest
+
 # With four counts to a turn, each count is a leg. This move writes enough for a checkpoint.
-"$PROGRAM" long init --counts-per-turn 4 --min -$most --max $most
+"$PROGRAM" long init --counts-per-turn 4 --min -$most --max $most --tolerance 0
 "$PROGRAM" long home 0
 "$PROGRAM" long move 1500
 expect_true_position long

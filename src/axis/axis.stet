@@ -11,7 +11,20 @@ pub type Position = Int where -max_counts <= it <= max_counts
 pub type CountsPerTurn = Int where 4 <= it <= max_counts
 
 // `min` and `max` are the cable wrap limits. The mount may stand on either.
-pub data Axis { counts_per_turn: CountsPerTurn, min: Position, max: Position } where min <= max
+pub data Axis {
+  counts_per_turn: CountsPerTurn,
+  min: Position,
+  max: Position,
+  tolerance: Int? = none,  // how far the mount may be found from where the journal has it
+} where min <= max and is_tolerance(tolerance, counts_per_turn)
+
+// Whether an axis may have this tolerance, which is none, or from 0 to a quarter turn.
+pub fn is_tolerance(tolerance: Int?, counts_per_turn: CountsPerTurn) -> Bool {
+  claim result == if tolerance is some(counts) { 0 <= 4 * counts <= counts_per_turn } else { true }
+
+  counts = tolerance else return true
+  0 <= counts <= counts_per_turn / 4
+}
 
 pub fn Axis.allows(self, position: Int) -> Bool {
   claim result == (@min <= position and position <= @max)

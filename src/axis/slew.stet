@@ -27,6 +27,11 @@ pub spec fn Leg.is_safe(self, axis: Axis) -> Bool {
 // the most room for it to coast or be blown either way.
 pub fn Leg.middle(self) -> Position { @from + (@to - @from) / 2 }
 
+// Returns how far `position` is beyond the nearer end of this leg, or 0 if it's on the leg.
+pub fn Leg.distance_to(self, position: Position) -> Int {
+  (position - position.clamp(min(@from, @to), max(@from, @to))).abs()
+}
+
 // Returns the next leg of the direct slew from `from` to `target`.
 pub fn next_leg(axis: Axis, from: Position, target: Position) -> Leg {
   claim result.from == from and Leg { from, to: target }.passes(result.to)

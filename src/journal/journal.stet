@@ -40,6 +40,17 @@ pub fn Entry.expected(self) -> Position? {
   }
 }
 
+// Whether the axis's tolerance, if it has one, lets the mount be found at `position` while this is
+// the latest entry.
+pub fn Entry.tolerates(self, axis: Axis, position: Position) -> Bool {
+  tolerance = axis.tolerance else return true
+  match self {
+    :homed(at) | :completed(at) | :recovered(at) => (position - at).abs() <= tolerance
+    :started(leg, _) => leg.distance_to(position) <= tolerance
+    :configured(_) | :dropped(_) | :lost => false
+  }
+}
+
 // Whether this entry has the mount standing at `position`, with no leg open.
 pub spec fn Entry.says_at(self, position: Int) -> Bool {
   self is :homed(at) | :completed(at) | :recovered(at) and at == position

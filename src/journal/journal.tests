@@ -1,3 +1,4 @@
+import codec
 import error
 import system { FakeDisk }
 
@@ -16,6 +17,21 @@ test "the journal expects the middle of an unfinished leg, and nothing before ho
   expect Entry.started(Leg { from: 100, to: 190 }, 500).expected() == 145
   expect each(Entry.homed(7), :completed(7), :recovered(7)).expected() == 7
   expect each(Entry.configured(degrees), :dropped(3), :lost).expected() is none
+}
+
+test "the tolerance is measured from the recorded position, or from the ends of an open leg" {
+  (entry, low, high) = each(
+    (Entry.homed(7), -3, 17),
+    (Entry.completed(7), -3, 17),
+    (Entry.recovered(7), -3, 17),
+    (Entry.started(Leg { from: 100, to: 190 }, 500), 90, 200),
+    (Entry.started(Leg { from: 190, to: 100 }, 0), 90, 200),
+  )
+
+  for position in -540..=540 {
+    expect entry.tolerates(Axis { ..degrees, tolerance: 10 }, position) == (low <= position <= high)
+    expect entry.tolerates(degrees, position)
+  }
 }
 
 test "an appended entry survives a power cut" {
@@ -101,8 +117,8 @@ fn record_count() -> Int {
 const before_checkpoint = Entry.recovered(100)
 
 // Returns a journal that ends with `before_checkpoint`, and whose next append makes a checkpoint.
-fn due_for_checkpoint() -> Journal {
-  var journal = create("az", degrees)
+fn due_for_checkpoint(axis: Axis = degrees) -> Journal {
+  var journal = create("az", axis)
   journal.append(:homed(-400))
   journal.append(before_checkpoint)
   checkpoint_often(edit journal)
@@ -235,4 +251,25 @@ test "a journal that has no count gets one with its next entry" {
   var reopened = open("az")
   reopened.append(:lost)
   expect io.read_text("az/journal.count") == "2\n"
+}
+
+test "a journal from before there were tolerances opens with none" {
+  configured = codec.from_hex("c1aa1183bb344178d88c191c02196801391b02") else panic("it's hex")
+  var log = wal.open_blocking("az", log_name, _ => true)
+  log.append(configured)
+  wal.ended(log)
+  _ = take log
+
+  reopened = open("az")
+  expect reopened.axis == Axis { counts_per_turn: 360, min: -540, max: 540, tolerance: none }
+}
+
+test "a checkpoint keeps the tolerance" {
+  var journal = due_for_checkpoint(Axis { ..degrees, tolerance: 10 })
+  journal.append(:lost)
+  expect record_count() == 3
+  crash(journal)
+
+  reopened = open("az")
+  expect reopened.axis.tolerance == 10
 }
