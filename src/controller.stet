@@ -58,6 +58,21 @@ pub fn recover(edit journal: Journal) -> Position {
   }
 
   claim if succeeds { journal.latest.says_at(result) }
+  claim if succeeds and journal.axis.tolerance is some(tolerance) {
+    (old journal.latest).is_within(tolerance, result)
+  }
+
+  // With a tolerance, the mount is found truly or not at all, unless it's nearly a whole turn away.
+  claim if succeeds and journal.axis.tolerance is some(tolerance) {
+    open_leg = if old journal.latest is :started(leg, _) { (leg.to - leg.from).abs() } else { 0 }
+    safe_distance = journal.axis.counts_per_turn - tolerance - open_leg - 1
+    every truth: Position {
+      if encoder_shows(journal.axis, truth)
+          and (old journal.latest).is_within(safe_distance, truth) {
+        result == truth
+      }
+    }
+  }
 
   // Wherever a crash left the mount, it's found there. Only a failing disk can prevent that.
   claim every stop: Position {
@@ -126,6 +141,10 @@ pub fn locate(edit journal: Journal) -> Position {
       and last Drive.read_encoder returned :reads(reading)
       and journal.axis.agrees(result, expected, reading)
       and Journal.append never called
+  }
+
+  claim if succeeds and journal.axis.tolerance is some(tolerance) {
+    (old journal.latest).is_within(tolerance, result)
   }
 
   expected = journal.latest.expected() else fail NeedsHoming.not_homed

@@ -580,6 +580,40 @@ test "matches a simple model" (steps: List<Step>) with scenarios {
   })
 }
 
+type Tolerance = Int where 0 <= it <= 90
+type Travel = Int where 1 <= it <= 540
+
+// The model looks for the mount's reading among the positions that the tolerance accepts.
+test "with a tolerance, a push after a crash matches a simple model" (
+  tolerance: Tolerance,
+  travel: Travel,
+  is_clockwise: Bool,
+  is_leg_open: Bool,
+  push: Angle,
+) with scenarios {
+  with_tolerance(tolerance, () => {
+    direction = if is_clockwise { 1 } else { -1 }
+    expect run_command("az move {540 * direction} --crash-after {travel}").exit_code == 5
+    if not is_leg_open { expect recovers_true_position() }
+    expect run_command("az push {push}").exit_code == 0
+
+    leg_end = travel.round_up(90)
+    (first, last) = if is_leg_open { (leg_end - 90, leg_end) } else { (travel, travel) }
+    truth = true_position()
+    var fits = List<Int>()
+    for distance in first - tolerance..=min(last + tolerance, 540) {
+      if (distance * direction - truth) % 360 == 0 { fits.push(distance * direction) }
+    }
+
+    recovery = run_command("az recover")
+    if fits is [only] {
+      expect recovery.exit_code == 0 and recovery.stdout.contains("\nposition {only} (")
+    } else {
+      expect recovery.exit_code == 3 and recovery.stderr.contains("tolerance")
+    }
+  })
+}
+
 // Each of these leaves the journal knowing where the mount is, or knowing that it needs homing.
 type Event =
   | move(Angle)

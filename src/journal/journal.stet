@@ -43,10 +43,21 @@ pub fn Entry.expected(self) -> Position? {
 // Whether the axis's tolerance, if it has one, lets the mount be found at `position` while this is
 // the latest entry.
 pub fn Entry.tolerates(self, axis: Axis, position: Position) -> Bool {
+  claim result == if axis.tolerance is some(counts) { @is_within(counts, position) } else { true }
+
   tolerance = axis.tolerance else return true
   match self {
     :homed(at) | :completed(at) | :recovered(at) => (position - at).abs() <= tolerance
     :started(leg, _) => leg.distance_to(position) <= tolerance
+    :configured(_) | :dropped(_) | :lost => false
+  }
+}
+
+// Whether `position` is at most `counts` from this entry's position, or from some part of its leg.
+pub spec fn Entry.is_within(self, counts: Int, position: Int) -> Bool {
+  match self {
+    :homed(at) | :completed(at) | :recovered(at) => at - counts <= position <= at + counts
+    :started(leg, _) => min(leg.from, leg.to) - counts <= position <= max(leg.from, leg.to) + counts
     :configured(_) | :dropped(_) | :lost => false
   }
 }
@@ -73,8 +84,9 @@ pub spec fn Entry.may_follow(self, previous: Entry, axis: Axis) -> Bool {
     :homed(at) => previous is :configured(_) | :dropped(_) | :lost and axis.min <= at <= axis.max
     :started(leg, _) => previous.says_at(leg.from) and leg.is_safe(axis)
     :completed(at) => previous is :started(leg, _) and at == leg.to
-    :recovered(at) =>
-      previous is not :configured(_) | :dropped(_) | :lost and axis.min <= at <= axis.max
+    :recovered(at) => previous is not :configured(_) | :dropped(_) | :lost
+      and axis.min <= at <= axis.max
+      and previous.tolerates(axis, at)
     :lost => true
   }
 }
