@@ -18,6 +18,11 @@ None.
 6. After a `home` that's refused, nothing moves until a `home` succeeds.
 7. With a tolerance, no position is accepted that's farther than that from the journal's position or
    its open leg.
+8. A pass that's accepted never leaves the limits or unwinds partway, and one that fits on some turn
+   is never refused for the limits.
+9. After a crash anywhere in a pass, `resume` visits just the bearings that remain, in order, at the
+   positions first chosen.
+10. A pass that's dropped or finished never moves the mount again.
 
 ## Other rules
 
@@ -35,7 +40,7 @@ None.
   be turned back inside by hand first.
 - While a leg is open, the journal expects the middle of that leg. Otherwise it expects the last
   position that it recorded.
-- An interrupted move isn't resumed.
+- An interrupted `move` or `point` isn't resumed. Only a pass is.
 - Every recovery that finds the mount somewhere new is journaled, so small drifts don't add up, even
   toward the tolerance.
 - A leg that doesn't end exactly where it was sent ends the move. The mount only needs homing if
@@ -47,6 +52,19 @@ None.
 - `point` goes clockwise when both ways are as short. It never falls back on the other way, and
   doesn't move if the mount already faces the bearing. It chooses its target and starts its first
   leg from the same reading.
+- A `move`, `point` or `track` is accepted once it has passed the limits and recovered the position.
+  So one whose first reading of the encoder fails leaves an unfinished pass as it was.
+- A pass is dropped by an entry in the journal, which comes before any leg. If the disk refuses that
+  entry, or the command is killed first, nothing moves and the pass may remain. `track` replaces one
+  pass with the next in a single entry.
+- The recovery in `plan`, or in a `point` that's then refused, is like any other. It's journaled, it
+  can reach a bearing, and a disagreement in it drops the pass.
+- `recover --encoder` prints the pass line too, with the bearings that were really reached.
+- `resume` succeeds if its own recovery finishes the pass. With no unfinished pass, only an `--until`
+  below 1 is wrong usage, and a mount that needs homing is exit 3.
+- A bearing in FILE is from 0 to a count short of a turn, as for `point`. Blank lines count toward a
+  line's number, tabs count as spaces, and a byte-order mark makes line 1 bad. A bad FILE or
+  `--until` is reported ahead of the limits.
 - A command that finds another one running fails, and doesn't wait.
 - A damaged journal stops every command until its files are moved aside and `init` is run again. That
   includes a log with fewer entries than DIR/journal.count says. A journal that has no such file is
@@ -54,5 +72,6 @@ None.
 - An axis can't be changed after `init`, and nor can its tolerance, which is from 0 to a quarter
   turn, rounded down. A turn is at least 4 counts, and neither a turn nor a limit can be more than
   10^18 counts.
-- The journal isn't a full history: it's cut back to its latest entry after 64 to about 100 KB.
+- The journal isn't a full history: it's cut back to its latest entry and any unfinished pass, once
+  it has grown by 64 to about 100 KB, or by the size of that pass if that's more.
 - The simulated mount starts at 0, and its true position is in DIR/simulated-mount.
