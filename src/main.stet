@@ -231,6 +231,7 @@ fn limits_failure(outside: OutsideLimits, axis: Axis) -> Failure {
   what = match outside {
     :target(position) => "{position} is"
     :path(position) => "the path would reach {position},"
+    :every_turn => "on every turn, the pass would go"
   }
 
   Failure {

@@ -48,7 +48,7 @@ pub proof fn any_stop_is_recovered(axis: Axis, leg: Leg, stop: Position) {
   claim axis.unwrap(leg.middle(), axis.reading_at(stop)) == stop
 }
 
-pub type OutsideLimits = target(Int) | path(Int)
+pub type OutsideLimits = target(Int) | path(Int) | every_turn
 
 // Returns the positions to slew to in turn, which are the waypoints and then the target. The limits
 // are one interval, so a direct slew between two allowed positions stays inside them.
@@ -107,14 +107,21 @@ pub fn target_for(axis: Axis, from: Position, bearing: Int, way: Way) -> Positio
     }
   }
 
+  target = from + way.turn(axis, from, bearing)
+  if not axis.allows(target) { fail OutsideLimits.path(target) }
+  target
+}
+
+// Returns how far to turn this way from `from`, to face `bearing`. It ignores the limits.
+pub fn Way.turn(self, axis: Axis, from: Position, bearing: Int) -> Int {
+  require axis.is_reading(bearing)
+
   clockwise = (bearing - from).floor_mod(axis.counts_per_turn)
-  goes_clockwise = match way {
+  goes_clockwise = match self {
     :shortest => 2 * clockwise <= axis.counts_per_turn
     :cw => true
     :ccw => clockwise == 0
   }
 
-  target = from + if goes_clockwise { clockwise } else { clockwise - axis.counts_per_turn }
-  if not axis.allows(target) { fail OutsideLimits.path(target) }
-  target
+  if goes_clockwise { clockwise } else { clockwise - axis.counts_per_turn }
 }
