@@ -6,3 +6,4 @@ folder src/journal trusted
 // All that this program may access. If its code needs more, stet check says what to add.
 limits src/main.stet
   may edit $1
+  may read $2

@@ -2,6 +2,7 @@
 // It keeps no position of its own. Each action works that out from the journal and the encoder.
 import error
 import axis/axis { Axis, Position }
+import axis/course
 import axis/slew { Leg, Way }
 import journal/journal { Entry, Journal }
 
@@ -375,6 +376,17 @@ pub fn point(edit journal: Journal, bearing: Int, way: Way) -> Position {
   // `move` would read the encoder again, and a different reading could reverse a short turn.
   slew_to(edit journal, position, target, target)
   target
+}
+
+// Returns where the mount would face each bearing of a pass, on the nearest turn that the pass fits
+// on. The limits are checked before the position is recovered.
+pub fn plan(edit journal: Journal, bearings: [Int]) -> List<Position> {
+  require bearings.size > 0, bearings.all(bearing => journal.axis.is_reading(bearing))
+
+  claim never uses Drive.send
+
+  shape = course.through(journal.axis, bearings)
+  shape.nearest(recover(edit journal))
 }
 
 // Journals the leg, and then sends it. After a failure the leg stays open in the journal, just as

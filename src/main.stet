@@ -9,6 +9,7 @@ import system
 import axis/axis { Axis, CountsPerTurn, Position, is_tolerance }
 import axis/slew { OutsideLimits, Way }
 import journal/journal { Journal, OpenError }
+import ./bearing_file { BadFile, max_bearings }
 import ./controller { Drive, DriveFault, NeedsHoming, NotABearing, WrongHome }
 import ./simulator { Mount }
 
@@ -39,6 +40,7 @@ type Command =
   | home(position: Int)  // say where the mount really is, with its whole turns
   | move(target: Int, Move)  // slew to an unwrapped position
   | point(bearing: Int, Point)  // slew to an angle within one turn
+  | plan(file: cli.File)  // show where a pass through the bearings in a file would run
   | recover(Recover)  // work out the position from the journal and the encoder
   | push(counts: Int)  // simulate wind or a hand turning the mount, unknown to the controller
 
@@ -120,6 +122,7 @@ fn run(folder: Path, command: Command) fails Failure {
         exit: :wrong_usage,
         message: "a bearing is from 0 to {axis.counts_per_turn - 1}",
       }
+      BadFile(problem) => file_failure(problem, axis)
       NeedsHoming(reason) => homing_failure(reason, axis)
       DriveFault(fault) => drive_failure(fault)
       error.Error(reason) => fail journal_failure(reason)
@@ -145,7 +148,7 @@ fn mount_for(command: Command, folder: Path, axis: Axis) -> Mount {
     :move(_, move) => Mount { folder, axis, crash_after: move.crash_after }
     :point(_, point) => Mount { folder, axis, crash_after: point.crash_after }
     :recover(recover) => Mount { folder, axis, forced_reading: recover.encoder }
-    :init(_) | :home(_) | :push(_) => Mount { folder, axis }
+    :init(_) | :home(_) | :plan(_) | :push(_) => Mount { folder, axis }
   }
 }
 
@@ -188,6 +191,10 @@ fn perform(edit log: Journal, folder: Path, command: Command) {
       position = controller.point(edit log, bearing, point.way)
       print_position(log.axis, position)
     }
+    :plan(file) => {
+      positions = controller.plan(edit log, bearing_file.load(file.path(), log.axis))
+      Console.print("pass would run {describe_ends(positions)}")
+    }
     :push(counts) => {
       position = Mount { folder, axis: log.axis }.turn_by(counts) catch e {
         fail DriveFault.failed("{e}")
@@ -215,6 +222,10 @@ fn print_position(axis: Axis, position: Int) {
   )
 }
 
+fn describe_ends(positions: [Position]) -> Text {
+  "from {positions[0]} to {positions[positions.size - 1]}"
+}
+
 fn describe(entry: journal.Entry) -> Text {
   match entry {
     :configured(_) => "is new"
@@ -238,6 +249,17 @@ fn limits_failure(outside: OutsideLimits, axis: Axis) -> Failure {
     exit: :refused,
     message: "{what} outside the cable wrap limits, {axis.min} to {axis.max}",
   }
+}
+
+fn file_failure(problem: BadFile, axis: Axis) -> Failure {
+  message = match problem {
+    :unreadable(reason) => "the bearings can't be read: {reason}"
+    :not_a_bearing(line) => "line {line}: a bearing is from 0 to {axis.counts_per_turn - 1}"
+    :too_many(line) => "line {line}: a pass has at most {max_bearings} bearings"
+    :empty => "the file has no bearings"
+  }
+
+  Failure { exit: :wrong_usage, message }
 }
 
 fn wrong_home_failure(wrong: WrongHome, axis: Axis) -> Failure {

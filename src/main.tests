@@ -686,3 +686,72 @@ test "however much of the log's end is lost, the mount is found truly or not at 
 fn with_journal(is_full: Bool, scene: fn()) {
   if is_full { with_full_journal(scene) } else { with_mount(scene) }
 }
+
+fn write_bearings(name: Str, bearings: [Int]) {
+  write_file(name, bearings.map(bearing => "{bearing}\n").join(""))
+}
+
+// This pass turns clockwise for three and a half turns.
+const too_long: List<Int> = [0, 180, 0, 180, 0, 180, 0, 180]
+
+test "a plan is made from where the mount is found, and moves nothing" with scenarios {
+  with_mount(() => {
+    write_bearings("pass", [180, 190])
+    expect run_command("az plan pass") == printed("pass would run from 180 to 190")
+    expect run_command("az push -1").exit_code == 0
+    expect run_command("az plan pass") == printed("pass would run from -180 to -170")
+    expect true_position() == -1
+  })
+}
+
+test "a pass that fits on no turn is refused before the position is recovered" with scenarios {
+  with_mount(() => {
+    write_bearings("pass", too_long)
+    expect run_command("az push 180").exit_code == 0
+    expect run_command("az plan pass")
+      == failed(1, "on every turn, the pass would go outside the cable wrap limits, -540 to 540")
+
+    expect run_command("az push -180").exit_code == 0
+    expect recovers_true_position()
+  })
+}
+
+test "a file may have blank lines, spaces and CRLF, and up to 20,000 bearings" with scenarios {
+  contents = each("\r\n  10 \r\n \n\t359\r\n\n", "10\n359", "10\n\n".repeat(19_999) + "359\n\n")
+  with_mount(() => {
+    write_file("pass", contents)
+    expect run_command("az plan pass") == printed("pass would run from 10 to -1")
+  })
+}
+
+test "any other file is wrong usage, and changes nothing" with scenarios {
+  bad_line = each("360", "-1", "1.5", "1 2", "1\r2", "north", "99999999999999999999")
+  with_mount(() => {
+    expect run_command("az push 180").exit_code == 0
+    write_file("pass", "10\n\n{bad_line}\n20\n")
+    expect run_command("az plan pass") == failed(2, "line 3: a bearing is from 0 to 359")
+
+    expect run_command("az push -180").exit_code == 0
+    expect recovers_true_position()
+  })
+}
+
+test "a file that's empty, too long, not text or unreadable is wrong usage" with scenarios {
+  with_mount(() => {
+    for (contents, message) in [
+      (concat([""]), "the file has no bearings"),
+      (concat([" \r\n\n"]), "the file has no bearings"),
+      (concat(["\n", "7\n".repeat(20_001)]), "line 20002: a pass has at most 20000 bearings"),
+      (concat(["7\n", [0xff]]), "line 2: a bearing is from 0 to 359"),
+      (concat([[0xef, 0xbb, 0xbf], "7\n"]), "line 1: a bearing is from 0 to 359"),
+    ] {
+      write_file("pass", contents)
+      expect run_command("az plan pass") == failed(2, message)
+    }
+
+    for name in ["missing", "az"] {
+      refusal = run_command("az plan {name}")
+      expect refusal.exit_code == 2 and refusal.stderr.contains("the bearings can't be read")
+    }
+  })
+}
