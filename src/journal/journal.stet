@@ -8,10 +8,12 @@ import bytes { Bytes }
 import error
 import io
 import axis/axis { Axis, Position }
+import axis/pass { Pass }
 import axis/slew { Leg }
 import server/wal
 
-// Each entry says all that's known of the position, so only the latest is needed to recover.
+// Each entry but those of a pass says all that's known of the position, so only the latest of them
+// is needed to recover.
 pub type Entry =
   | configured(axis: Axis)               // always the first entry, and only the first
   | dropped(count: Size)                 // a checkpoint cut this many entries out here
@@ -20,14 +22,18 @@ pub type Entry =
   | completed(at: Position)              // the encoder shows that the leg is finished
   | recovered(at: Position)              // the mount was found here, and not by finishing a leg
   | lost                                 // the position is unknown until the mount is homed
+  | pass_started(pass: Pass)             // this pass takes the place of any other
+  | pass_dropped                         // the pass was given up for another move
 
 pub Entry is Bytes { is_saved = true }
 
 claim every entry: Entry { bytes.try_decode<Entry>(bytes.encode(entry)) == entry }
 
+pub fn Entry.is_about_pass(self) -> Bool { self is :pass_started(_) | :pass_dropped }
+
 // Returns where the mount should be if this is the latest entry, or none if it has to be homed.
 pub fn Entry.expected(self) -> Position? {
-  claim (result is none) == (self is :configured(_) | :dropped(_) | :lost)
+  claim (result is none) == (self is :configured(_) | :dropped(_) | :lost or @is_about_pass())
   claim if self is :homed(at) | :completed(at) | :recovered(at) { result == at }
   claim if self is :started(leg, _) {
     result is some(middle) and -1 <= 2 * middle - (leg.from + leg.to) <= 1
@@ -36,7 +42,7 @@ pub fn Entry.expected(self) -> Position? {
   match self {
     :homed(at) | :completed(at) | :recovered(at) => at
     :started(leg, _) => leg.middle()
-    :configured(_) | :dropped(_) | :lost => none
+    :configured(_) | :dropped(_) | :lost | :pass_started(_) | :pass_dropped => none
   }
 }
 
@@ -49,7 +55,7 @@ pub fn Entry.tolerates(self, axis: Axis, position: Position) -> Bool {
   match self {
     :homed(at) | :completed(at) | :recovered(at) => (position - at).abs() <= tolerance
     :started(leg, _) => leg.distance_to(position) <= tolerance
-    :configured(_) | :dropped(_) | :lost => false
+    :configured(_) | :dropped(_) | :lost | :pass_started(_) | :pass_dropped => false
   }
 }
 
@@ -58,7 +64,7 @@ pub spec fn Entry.is_within(self, counts: Int, position: Int) -> Bool {
   match self {
     :homed(at) | :completed(at) | :recovered(at) => at - counts <= position <= at + counts
     :started(leg, _) => min(leg.from, leg.to) - counts <= position <= max(leg.from, leg.to) + counts
-    :configured(_) | :dropped(_) | :lost => false
+    :configured(_) | :dropped(_) | :lost | :pass_started(_) | :pass_dropped => false
   }
 }
 
@@ -73,7 +79,7 @@ pub spec fn Entry.covers(self, axis: Axis, position: Int) -> Bool {
   match self {
     :homed(at) | :completed(at) | :recovered(at) => position == at and axis.min <= at <= axis.max
     :started(leg, _) => leg.is_safe(axis) and leg.passes(position)
-    :configured(_) | :dropped(_) | :lost => false
+    :configured(_) | :dropped(_) | :lost | :pass_started(_) | :pass_dropped => false
   }
 }
 
@@ -84,10 +90,30 @@ pub spec fn Entry.may_follow(self, previous: Entry, axis: Axis) -> Bool {
     :homed(at) => previous is :configured(_) | :dropped(_) | :lost and axis.min <= at <= axis.max
     :started(leg, _) => previous.says_at(leg.from) and leg.is_safe(axis)
     :completed(at) => previous is :started(leg, _) and at == leg.to
-    :recovered(at) => previous is not :configured(_) | :dropped(_) | :lost
+    :recovered(at) => previous.expected() is not none
       and axis.min <= at <= axis.max
       and previous.tolerates(axis, at)
     :lost => true
+    :pass_started(pass) => previous is :homed(_) | :completed(_) | :recovered(_) and pass.fits(axis)
+    :pass_dropped => previous is :homed(_) | :completed(_) | :recovered(_)
+  }
+}
+
+// Brings the latest entry and the pass up to date with `entry`, as it's appended or replayed.
+//
+// A pass's progress has no entries of its own, so no crash can come between finding the mount on a
+// bearing and counting that bearing, or between losing the position and dropping the pass.
+fn apply(entry: Entry, edit latest: Entry, edit current: Pass?) {
+  match entry {
+    :pass_started(pass) => current = pass
+    :pass_dropped => current = none
+    else => latest = entry
+  }
+
+  match latest {
+    :homed(at) | :completed(at) | :recovered(at) => if edit current is some(pass) { pass.reach(at) }
+    :started(_, _) => {}
+    else => current = none
   }
 }
 
@@ -101,12 +127,15 @@ pub unique type Journal {
   log: wal.BlockingLog,
   count: Size,  // how many entries have followed the first, including any that were dropped
   pub readonly axis: Axis,
-  pub readonly latest: Entry,
+  pub readonly latest: Entry,  // the latest that isn't about a pass
+  pub readonly pass: Pass?,    // a finished pass may stay here until the next checkpoint
 }
+
+pub fn Journal.has_unfinished_pass(self) -> Bool { @pass is some(pass) and not pass.is_finished() }
 
 const log_name = "journal"
 
-// Every start replays the log, so it's cut back to its latest entry after about this much growth.
+// Every start replays the log, so it's cut back after about this much growth.
 const checkpoint_bytes = 64 * 1024
 
 // Starts a journal in `folder`, which is made if it's missing.
@@ -128,13 +157,17 @@ pub fn create(folder: Path, axis: Axis) -> Journal {
   save_count(folder, 0)  // A journal that was moved aside may have left its count behind.
   first = Entry.configured(axis)
   log.append(bytes.encode(first))
-  Journal.of(folder, log, 0, axis, first)
+  Journal.of(folder, log, 0, axis, first, none)
 }
 
-// Returns the journal with the axis of the log's first record, and the entry of its last.
+// Returns the journal with the axis of the log's first record, and what the rest add up to.
 pub fn open(folder: Path) -> Journal {
   claim if succeeds {
-    last Replay.add(_, record) returned true and bytes.try_decode<Entry>(record) == result.latest
+    last Replay.add(replay, record) returned true
+      and replay.latest == result.latest
+      and replay.pass == result.pass
+      and bytes.try_decode<Entry>(record) is some(entry)
+      and (entry.is_about_pass() or entry == result.latest)
   }
 
   claim if succeeds {
@@ -158,13 +191,7 @@ pub fn open(folder: Path) -> Journal {
   var replay = Replay {}
   log = wal.open_blocking(folder, log_name, record => replay.add(record))
 
-  // Without these steps, the proof takes a long search.
-  prove if Replay.add called {
-    last Replay.add(_, record) returned true and bytes.try_decode<Entry>(record) == replay.latest
-  } else {
-    replay.latest is none
-  }
-
+  // Without this step, the proof takes a long search.
   prove if replay.axis is some(found) {
     any Replay.add(_, record) returned true {
       bytes.try_decode<Entry>(record) == :configured(found)
@@ -174,8 +201,8 @@ pub fn open(folder: Path) -> Journal {
   // A crash between an entry and its count leaves the log ahead, which is fine.
   if replay.count < read_count(folder) { fail damaged("the log has lost its last entries") }
 
-  (some(axis), some(latest)) = (replay.axis, replay.latest) else fail OpenError.not_created
-  Journal.of(folder, log, replay.count, axis, latest)
+  axis = replay.axis else fail OpenError.not_created
+  Journal.of(folder, log, replay.count, axis, replay.latest, replay.pass)
 }
 
 fn Journal.of(
@@ -184,9 +211,10 @@ fn Journal.of(
   count: Size,
   axis: Axis,
   latest: Entry,
+  take pass: Pass?,
 ) -> Journal {
   log.set_checkpoint_size(checkpoint_bytes)
-  Journal { folder, log, count, axis, latest }
+  Journal { folder, log, count, axis, latest, pass }
 }
 
 fn count_file(folder: Path) -> Path { "{folder}/{log_name}.count" }
@@ -212,7 +240,7 @@ pub fn Journal.append(edit self, entry: Entry) {
   proved require entry.may_follow(@latest, @axis)
 
   claim @axis == old @axis
-  claim @latest == if succeeds { entry } else { old @latest }
+  claim @latest == if succeeds and not entry.is_about_pass() { entry } else { old @latest }
   claim if succeeds {
     last wal.BlockingLog.append(_, record) returned _ and record == bytes.encode(entry)
   }
@@ -225,65 +253,81 @@ pub fn Journal.append(edit self, entry: Entry) {
   claim if succeeds { @count == old @count + 1 and save_count returned _ }
   claim fails == (wal.BlockingLog.append failed _ or save_count failed _)
   claim wal.BlockingLog.append.calls.size == 1
-  claim before write_checkpoint(axis, dropped, latest) {
-    axis == (old self).axis and dropped == (old self).count and latest == entry
+  claim before write_checkpoint(axis, count, latest) {
+    axis == (old self).axis
+      and count == (old self).count + 1
+      and latest == if entry.is_about_pass() { (old self).latest } else { entry }
   }
 
   @log.append(bytes.encode(entry))
   @count += 1
   save_count(@folder, @count)
-  @latest = entry
+  apply(entry, edit @latest, edit @pass)
 
-  (axis, dropped) = (@axis, @count - 1)
   @log.checkpoint_if_due(put => {
     claim write_checkpoint.calls.size == 1
 
-    write_checkpoint(axis, dropped, entry, put)
+    write_checkpoint(@axis, @count, @latest, @pass, put)
   })
 }
 
-// Gives `put` the records that take the place of the whole log.
-fn write_checkpoint(axis: Axis, dropped: Size, latest: Entry, put: fn([u8])) {
-  claim put_record.calls.size == 3
+// Gives `put` the records that take the place of a log of `count` entries.
+fn write_checkpoint(axis: Axis, count: Size, latest: Entry, current: Pass?, put: fn([u8])) {
+  spec kept = if current is some(pass) and not pass.is_finished() { 2 } else { 1 }
+  claim put_record.calls.size == 2 + kept
   claim before put_record(record) {
-    record == bytes.encode(match put_record.calls.size {
-      0 => Entry.configured(axis)
-      1 => Entry.dropped(dropped)
-      else => latest
-    })
+    match put_record.calls.size {
+      0 => record == bytes.encode(Entry.configured(axis))
+      1 => record == bytes.encode(Entry.dropped(count - kept))
+      2 => record == bytes.encode(latest)
+      else => current is some(pass) and record == bytes.encode(Entry.pass_started(pass))
+    }
   }
 
+  var entries: List<Entry> = [latest]
+  if current is some(pass) and not pass.is_finished() { entries.push(:pass_started(pass)) }
+
   put_record(bytes.encode(Entry.configured(axis)), put)
-  put_record(bytes.encode(Entry.dropped(dropped)), put)
-  put_record(bytes.encode(latest), put)
+  put_record(bytes.encode(Entry.dropped(count - entries.size)), put)
+  for entry in entries { put_record(bytes.encode(entry), put) }
 }
 
 // This is here because a claim can't name the calls of a parameter.
 fn put_record(record: [u8], put: fn([u8])) { put(record) }
 
 // What the records of a log have said so far.
-data Replay { axis: Axis? = none, latest: Entry? = none, count: Size = 0 }
+data Replay { axis: Axis? = none, latest: Entry = :lost, pass: Pass? = none, count: Size = 0 }
 
 // Returns false for a record that this program wouldn't have written here.
 fn Replay.add(edit self, record: [u8]) -> Bool {
-  claim result
-    == (bytes.try_decode<Entry>(record) is some(entry)
-      and (entry is :configured(_)) == (old @axis is none))
+  claim result == (bytes.try_decode<Entry>(record) is some(entry) and entry.is_in_place(old @axis))
   claim if result {
-    @latest == bytes.try_decode<Entry>(record)
-      and @axis == if @latest is some(:configured(axis)) { axis } else { old @axis }
+    bytes.try_decode<Entry>(record) is some(entry)
+      and @latest == (if entry.is_about_pass() { old @latest } else { entry })
+      and @axis == if entry is :configured(axis) { axis } else { old @axis }
   } else {
     self == old self
   }
 
   entry = bytes.try_decode<Entry>(record) else return false
-  if (entry is :configured(_)) != (@axis is none) { return false }
+  if not entry.is_in_place(@axis) { return false }
   match entry {
     :configured(axis) => @axis = axis
     :dropped(count) => @count += count
     else => @count += 1
   }
 
-  @latest = entry
+  apply(entry, edit @latest, edit @pass)
   true
+}
+
+// Whether a log can have this entry after those that have given it `known`, or no axis yet.
+fn Entry.is_in_place(self, known: Axis?) -> Bool {
+  claim if self is not :pass_started(_) { result == ((self is :configured(_)) == (known is none)) }
+
+  match self {
+    :configured(_) => known is none
+    :pass_started(pass) => known is some(axis) and pass.fits(axis)
+    else => known is not none
+  }
 }

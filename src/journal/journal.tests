@@ -80,12 +80,14 @@ test "checkpoints keep the log small, and keep the axis and the latest entry" {
   expect reopened.axis == degrees and reopened.latest == :recovered(500) and reopened.count == 501
 }
 
-test "records that are unreadable or out of order are damage" {
+test "records that are unreadable, out of order or past a limit are damage" {
   configured = bytes.encode(Entry.configured(degrees))
   var log = wal.open_blocking("az", log_name, _ => true)
-  match each(0..3) {
+  past_limit = bytes.encode(Entry.pass_started(Pass { positions: [540, 541] }))
+  match each(0..4) {
     0 => log.append(bytes.encode(Entry.homed(0)))
     1 => for _ in 0..2 { log.append(configured) }
+    2 => for record in [configured, past_limit] { log.append(record) }
     else => for record in [configured, [0xff, 0xff, 0xff]] { log.append(record) }
   }
 
@@ -272,4 +274,81 @@ test "a checkpoint keeps the tolerance" {
 
   reopened = open("az")
   expect reopened.axis.tolerance == 10
+}
+
+const short_pass = Pass { positions: [100, 100, 130, 100, 160] }
+
+// Returns a journal that has the mount at 100, at the start of `short_pass`.
+fn with_pass() -> Journal {
+  var journal = create("az", degrees)
+  journal.append(:homed(100))
+  journal.append(:pass_started(short_pass))
+  journal
+}
+
+test "a pass follows the positions that are journaled, through restarts and checkpoints" {
+  has_checkpoints = each(false, true)
+  var journal = with_pass()
+  expect journal.latest == :homed(100) and journal.pass?.reached == 2
+
+  for (entry, reached) in [
+    (Entry.started(Leg { from: 100, to: 130 }, 130), 2),
+    (Entry.recovered(160), 2),
+    (Entry.recovered(130), 3),
+    (Entry.started(Leg { from: 130, to: 100 }, 100), 3),
+    (Entry.completed(100), 4),
+  ] {
+    if has_checkpoints { checkpoint_often(edit journal) }
+    journal.append(entry)
+    expect journal.pass?.reached == reached
+    count = journal.count
+    crash(journal)
+
+    journal = open("az")
+    expect journal.latest == entry and journal.count == count
+    expect journal.pass == Pass { ..short_pass, reached }
+  }
+}
+
+test "a pass that's dropped, lost or finished doesn't come back" {
+  var journal = with_pass()
+  if each(false, true) { checkpoint_often(edit journal) }
+  ending: List<Entry> = each(
+    [:pass_dropped],
+    [:lost, :homed(100)],
+    [:recovered(130), :recovered(100), :recovered(160), :recovered(100)],
+    [:pass_started(Pass { positions: [100] })],
+  )
+
+  for entry in ending { journal.append(entry) }
+  expect not journal.has_unfinished_pass()
+  crash(journal)
+
+  reopened = open("az")
+  expect not reopened.has_unfinished_pass() and reopened.latest.expected() == 100
+}
+
+test "a checkpoint holds a pass only while it's unfinished" {
+  (positions, records): (List<Position>, Int) = each(([100, 130], 3), ([100, 130, 160], 4))
+  var journal = with_pass()
+  journal.append(:pass_started(Pass { positions }))
+  checkpoint_often(edit journal)
+  changes_before = Disk.changes_tried
+  journal.append(:recovered(130))
+  expect Disk.changes_tried - changes_before < most_changes
+  expect record_count() == records
+}
+
+test "a power cut at any point in a checkpoint keeps the pass in step with the position" {
+  var journal = with_pass()
+  checkpoint_often(edit journal)
+  Disk.power_loss_after = each(0..most_changes)
+  was_confirmed = try_append(edit journal, :recovered(130))
+  crash(journal, each(0..4))
+  reopened = open("az")
+  if reopened.latest == :recovered(130) {
+    expect reopened.pass == Pass { ..short_pass, reached: 3 }
+  } else {
+    expect not was_confirmed and reopened.pass == Pass { ..short_pass, reached: 2 }
+  }
 }
