@@ -3,6 +3,7 @@
 import error
 import axis/axis { Axis, Position }
 import axis/course
+import axis/pass { Pass }
 import axis/slew { Leg, Way }
 import journal/journal { Entry, Journal }
 
@@ -28,6 +29,7 @@ pub type DriveFault =
 
 pub data WrongHome { position: Int, reading: Int }
 pub data NotABearing {}
+pub data PastEndOfPass { bearing_count: Int }
 
 fn read_encoder(axis: Axis) -> Int {
   claim if succeeds {
@@ -378,15 +380,45 @@ pub fn point(edit journal: Journal, bearing: Int, way: Way) -> Position {
   target
 }
 
-// Returns where the mount would face each bearing of a pass, on the nearest turn that the pass fits
-// on. The limits are checked before the position is recovered.
-pub fn plan(edit journal: Journal, bearings: [Int]) -> List<Position> {
+// Returns where the mount is, and where it would face each bearing on the nearest turn that the
+// pass fits on. The limits are checked before the position is recovered.
+pub fn plan(edit journal: Journal, bearings: [Int]) -> (Position, List<Position>) {
   require bearings.size > 0, bearings.all(bearing => journal.axis.is_reading(bearing))
 
   claim never uses Drive.send
 
   shape = course.through(journal.axis, bearings)
-  shape.nearest(recover(edit journal))
+  position = recover(edit journal)
+  (position, shape.nearest(position))
+}
+
+// Starts a pass in place of any other, and follows it. Returns the new position.
+pub fn track(edit journal: Journal, bearings: [Int], until: Int?) -> Position {
+  require bearings.size > 0, bearings.all(bearing => journal.axis.is_reading(bearing))
+
+  goal = bearings_to_reach(until, bearings.size)
+  (position, positions) = plan(edit journal, bearings)
+  journal.append(:pass_started(Pass { positions }))
+  follow(edit journal, position, goal)
+}
+
+fn bearings_to_reach(until: Int?, bearing_count: Int) -> Int {
+  goal = until else bearing_count
+  if goal > bearing_count { fail PastEndOfPass { bearing_count } }
+  goal
+}
+
+// Slews from `from`, where the mount was just found, to each position that the journal's pass has
+// left, until `goal` bearings are reached. Returns the new position.
+fn follow(edit journal: Journal, from: Position, goal: Int) -> Position {
+  var position = from
+  while journal.pass is some(pass) and pass.reached < goal {
+    stop = pass.positions[pass.reached]
+    slew_to(edit journal, position, stop, stop)
+    position = stop
+  }
+
+  position
 }
 
 // Journals the leg, and then sends it. After a failure the leg stays open in the journal, just as

@@ -184,9 +184,9 @@ test "a move starts from where the mount has drifted to" {
   expect Drive.position == 400
 }
 
-// Whether a write to the disk has this leg's entry in it. The log escapes a record's newlines.
-fn has_entry(data: [u8], leg: Leg, target: Position) -> Bool {
-  record = bytes.encode(Entry.started(leg, target))
+// Whether a write to the disk has this entry in it. The log escapes a record's newlines.
+fn has_entry(data: [u8], entry: Entry) -> Bool {
+  record = bytes.encode(entry)
   record.split('\n').all(piece => data.contains(piece))
 }
 
@@ -196,12 +196,12 @@ test "each leg is written and then synced before it reaches the drive" {
   expect Drive.send.calls.size == 9
 
   expect before Drive.send(leg) {
-    any Disk.write_at(_, _, data) returned :done { has_entry(data, leg, 500) }
+    any Disk.write_at(_, _, data) returned :done { has_entry(data, :started(leg, 500)) }
   }
 
   expect before Drive.send(leg) {
     after Disk.write_at(_, _, data) returned _ {
-      not has_entry(data, leg, 500) or Disk.sync returned :done
+      not has_entry(data, :started(leg, 500)) or Disk.sync returned :done
     }
   }
 }
@@ -285,5 +285,35 @@ test "pointing at the bearing that the mount faces sends nothing, even if the en
   var log = homed_at(400)
   Drive.read_encoder.answer_next(:reads(41))
   expect point(edit log, 41, each(Way.all)) == 401
+  expect Drive.send never called
+}
+
+test "a pass is sent as one straight move after another, on the turn that it fits on" {
+  var log = homed_at(480)
+  expect track(edit log, [140, 170, 170, 300, 290], none) == 290
+  expect leg_ends() == [390, 300, 210, 140, 170, 260, 300, 290]
+  expect log.pass?.reached == 5
+}
+
+test "a pass is written and then synced before the mount moves for it" {
+  var log = homed_at(0)
+  _ = track(edit log, [20, 40], none)
+
+  entry = Entry.pass_started(Pass { positions: [20, 40] })
+  expect before Drive.send(_) {
+    any Disk.write_at(_, _, data) returned :done { has_entry(data, entry) }
+  }
+
+  expect before Drive.send(_) {
+    after Disk.write_at(_, _, data) returned _ {
+      not has_entry(data, entry) or Disk.sync returned :done
+    }
+  }
+}
+
+test "a pass whose entry can't be synced moves nothing" {
+  var log = homed_at(0)
+  Disk.syncs_before_failure = each(0..syncs_per_entry)
+  expect track(edit log, [20, 40], none) fails error.Error { .. }
   expect Drive.send never called
 }

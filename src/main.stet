@@ -10,7 +10,7 @@ import axis/axis { Axis, CountsPerTurn, Position, is_tolerance }
 import axis/slew { OutsideLimits, Way }
 import journal/journal { Journal, OpenError }
 import ./bearing_file { BadFile, max_bearings }
-import ./controller { Drive, DriveFault, NeedsHoming, NotABearing, WrongHome }
+import ./controller { Drive, DriveFault, NeedsHoming, NotABearing, PastEndOfPass, WrongHome }
 import ./simulator { Mount }
 
 // Each slew starts where the mount was just found, and none follows a recovery that failed.
@@ -27,6 +27,7 @@ claim never uses Journal.append except [
   controller.recover,
   controller.locate,
   controller.home,
+  controller.track,
 ]
 
 claim never uses controller.home except [perform]
@@ -40,7 +41,8 @@ type Command =
   | home(position: Int)  // say where the mount really is, with its whole turns
   | move(target: Int, Move)  // slew to an unwrapped position
   | point(bearing: Int, Point)  // slew to an angle within one turn
-  | plan(file: cli.File)  // show where a pass through the bearings in a file would run
+  | track(file: cli.File, Follow)  // start a pass through the bearings in a file, and follow it
+  | plan(file: cli.File)  // show where that pass would run
   | recover(Recover)  // work out the position from the journal and the encoder
   | push(counts: Int)  // simulate wind or a hand turning the mount, unknown to the controller
 
@@ -63,11 +65,17 @@ data Point {
   crash_after: Distance?,  // simulate a crash once the mount has traveled this far
 }
 
+data Follow {
+  until: BearingCount?,    // stop once this many bearings are reached
+  crash_after: Distance?,  // simulate a crash once the mount has traveled this far
+}
+
 data Recover {
   encoder: Int?,  // simulate this reading in place of the mount's own
 }
 
 type Distance = Int where it >= 0
+type BearingCount = Int where it >= 1
 
 Options is cli.Cli { folder as "DIR", command as "COMMAND" }
 Init is cli.Cli { tolerance as "--tolerance COUNTS" }
@@ -77,6 +85,7 @@ Move is cli.Cli {
 }
 
 Point is cli.Cli { way as "--way", crash_after as "--crash-after COUNTS" }
+Follow is cli.Cli { until as "--until N", crash_after as "--crash-after COUNTS" }
 Recover is cli.Cli { encoder as "--encoder READING" }
 
 table Exit     | code: u8 {
@@ -122,6 +131,10 @@ fn run(folder: Path, command: Command) fails Failure {
         exit: :wrong_usage,
         message: "a bearing is from 0 to {axis.counts_per_turn - 1}",
       }
+      PastEndOfPass(end) => Failure {
+        exit: :wrong_usage,
+        message: "--until is from 1 to {end.bearing_count}, the number of bearings",
+      }
       BadFile(problem) => file_failure(problem, axis)
       NeedsHoming(reason) => homing_failure(reason, axis)
       DriveFault(fault) => drive_failure(fault)
@@ -147,6 +160,7 @@ fn mount_for(command: Command, folder: Path, axis: Axis) -> Mount {
   match command {
     :move(_, move) => Mount { folder, axis, crash_after: move.crash_after }
     :point(_, point) => Mount { folder, axis, crash_after: point.crash_after }
+    :track(_, follow) => Mount { folder, axis, crash_after: follow.crash_after }
     :recover(recover) => Mount { folder, axis, forced_reading: recover.encoder }
     :init(_) | :home(_) | :plan(_) | :push(_) => Mount { folder, axis }
   }
@@ -191,8 +205,14 @@ fn perform(edit log: Journal, folder: Path, command: Command) {
       position = controller.point(edit log, bearing, point.way)
       print_position(log.axis, position)
     }
+    :track(file, follow) => {
+      bearings = bearing_file.load(file.path(), log.axis)
+      position = controller.track(edit log, bearings, follow.until)
+      print_pass(log)
+      print_position(log.axis, position)
+    }
     :plan(file) => {
-      positions = controller.plan(edit log, bearing_file.load(file.path(), log.axis))
+      (_, positions) = controller.plan(edit log, bearing_file.load(file.path(), log.axis))
       Console.print("pass would run {describe_ends(positions)}")
     }
     :push(counts) => {
@@ -211,6 +231,7 @@ fn perform(edit log: Journal, folder: Path, command: Command) {
       }
 
       Console.print("journal {describe(found)}")
+      if log.has_unfinished_pass() { print_pass(log) }
       print_position(log.axis, position)
     }
   }
@@ -220,6 +241,12 @@ fn print_position(axis: Axis, position: Int) {
   Console.print(
     "position {position} (turn {axis.turn_at(position)}, encoder {axis.reading_at(position)})"
   )
+}
+
+fn print_pass(log: Journal) {
+  pass = log.pass else panic("the journal has a pass")
+  progress = "{pass.reached} of {pass.positions.size} bearings reached"
+  Console.print("pass {describe_ends(pass.positions)}, {progress}")
 }
 
 fn describe_ends(positions: [Position]) -> Text {

@@ -705,10 +705,11 @@ test "a plan is made from where the mount is found, and moves nothing" with scen
 }
 
 test "a pass that fits on no turn is refused before the position is recovered" with scenarios {
+  command = each("plan", "track")
   with_mount(() => {
     write_bearings("pass", too_long)
     expect run_command("az push 180").exit_code == 0
-    expect run_command("az plan pass")
+    expect run_command("az {command} pass")
       == failed(1, "on every turn, the pass would go outside the cable wrap limits, -540 to 540")
 
     expect run_command("az push -180").exit_code == 0
@@ -726,10 +727,11 @@ test "a file may have blank lines, spaces and CRLF, and up to 20,000 bearings" w
 
 test "any other file is wrong usage, and changes nothing" with scenarios {
   bad_line = each("360", "-1", "1.5", "1 2", "1\r2", "north", "99999999999999999999")
+  command = each("plan", "track")
   with_mount(() => {
     expect run_command("az push 180").exit_code == 0
     write_file("pass", "10\n\n{bad_line}\n20\n")
-    expect run_command("az plan pass") == failed(2, "line 3: a bearing is from 0 to 359")
+    expect run_command("az {command} pass") == failed(2, "line 3: a bearing is from 0 to 359")
 
     expect run_command("az push -180").exit_code == 0
     expect recovers_true_position()
@@ -753,5 +755,57 @@ test "a file that's empty, too long, not text or unreadable is wrong usage" with
       refusal = run_command("az plan {name}")
       expect refusal.exit_code == 2 and refusal.stderr.contains("the bearings can't be read")
     }
+  })
+}
+
+// Runs a scene with the mount at 20, and the first three bearings of this pass reached.
+fn with_pass(scene: fn()) {
+  with_tolerance(10, () => {
+    write_bearings("pass", [350, 20, 20, 25, 150])
+    expect run_command("az track pass --until 2")
+      == printed("pass from -10 to 150, 3 of 5 bearings reached\nposition 20 (turn 0, encoder 20)")
+
+    scene()
+  })
+}
+
+// Recovers the position, and returns how many bearings are reached if a pass is still unfinished.
+fn progress() -> Int? {
+  recovery = run_command("az recover")
+  expect recovery.exit_code == 0 and recovery.stdout.contains("\nposition {true_position()} (")
+  [_, pass_line, _] = recovery.stdout.lines() else return none
+  (pass_line.words().get(5) else panic("it gives the progress")).to_int()
+}
+
+test "a real recovery reaches a bearing, and a simulated one doesn't" with scenarios {
+  with_pass(() => {
+    expect run_command("az recover --encoder 25") == printed(
+      "journal ends with a leg completed at 20\npass from -10 to 150, 3 of 5 bearings reached\nposition 25 (turn 0, encoder 25)"
+    )
+
+    expect run_command("az push 5").exit_code == 0
+    expect run_command("az {each("recover", "plan pass")}").exit_code == 0
+    expect run_command("az push -1").exit_code == 0
+    expect progress() == 4
+  })
+}
+
+test "a pass that starts where the mount stands has reached its first bearing" with scenarios {
+  with_mount(() => {
+    write_bearings("pass", [0, 0, 10])
+    expect run_command("az track pass --until 1 --crash-after 0")
+      == printed("pass from 0 to 10, 2 of 3 bearings reached\nposition 0 (turn 0, encoder 0)")
+    expect run_command("az recover").stdout.starts_with("journal ends with homing at 0\npass from")
+  })
+}
+
+test "an --until outside the pass is wrong usage, even if the pass doesn't fit" with scenarios {
+  until = each(0, -1, 9, Int.max_value())
+  with_pass(() => {
+    write_bearings("other", too_long)
+    expect run_command("az push 5").exit_code == 0
+    expect run_command("az track {each("pass", "other")} --until {until}").exit_code == 2
+    expect run_command("az push -5").exit_code == 0
+    expect progress() == 3
   })
 }
