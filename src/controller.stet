@@ -246,15 +246,16 @@ pub fn move(edit journal: Journal, waypoints: [Int], target: Int) {
       and journal.latest.says_at(target)
   }
 
-  // An allowed move is never refused. It only fails if the recovery or one of its slews does.
+  // An allowed move is never refused. It only fails if the recovery, the disk or a slew does.
   claim if fails
       and journal.axis.allows(target)
       and waypoints.all(waypoint => journal.axis.allows(waypoint)) {
-    recover failed _ or slew_to failed _
+    recover failed _ or drop_pass failed _ or slew_to failed _
   }
 
   stops = slew.route(journal.axis, waypoints, target)
   var position = recover(edit journal)
+  drop_pass(edit journal)
   for index, stop in stops {
     invariant last recover returned position and journal.latest.says_at(position)
     invariant slew_to.calls.size == index and slew_to never failed and recover never failed
@@ -361,7 +362,7 @@ pub fn point(edit journal: Journal, bearing: Int, way: Way) -> Position {
 
   // It refuses nothing that `target_for` allows.
   claim if fails and journal.axis.is_reading(bearing) {
-    recover failed _ or slew.target_for failed _ or slew_to failed _
+    recover failed _ or slew.target_for failed _ or drop_pass failed _ or slew_to failed _
   }
 
   claim before slew.target_for(axis, from, to_face, turning) {
@@ -374,10 +375,16 @@ pub fn point(edit journal: Journal, bearing: Int, way: Way) -> Position {
   if not journal.axis.is_reading(bearing) { fail NotABearing {} }
   position = recover(edit journal)
   target = slew.target_for(journal.axis, position, bearing, way)
+  drop_pass(edit journal)
 
   // `move` would read the encoder again, and a different reading could reverse a short turn.
   slew_to(edit journal, position, target, target)
   target
+}
+
+// Gives up any unfinished pass, since the mount has been told to go somewhere else.
+fn drop_pass(edit journal: Journal) {
+  if journal.has_unfinished_pass() { journal.append(:pass_dropped) }
 }
 
 // Returns where the mount is, and where it would face each bearing on the nearest turn that the

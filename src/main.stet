@@ -28,6 +28,7 @@ claim never uses Journal.append except [
   controller.locate,
   controller.home,
   controller.track,
+  controller.drop_pass,
 ]
 
 claim never uses controller.home except [perform]

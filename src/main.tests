@@ -809,3 +809,74 @@ test "an --until outside the pass is wrong usage, even if the pass doesn't fit" 
     expect progress() == 3
   })
 }
+
+test "a pass is dropped by a disagreement, by homing and by any move that's accepted"
+    with scenarios {
+  (command, exit_code) = each(
+    ("recover --encoder 31", 3),
+    ("home 20", 0),
+    ("home 21", 1),
+    ("home 740", 1),
+    ("move 20", 0),
+    ("move 25", 0),
+    ("move 100 --crash-after 0", 5),
+    ("point 20", 0),
+    ("point 100 --crash-after 5", 5),
+    ("track here", 0),
+  )
+
+  with_pass(() => {
+    write_bearings("here", [20])
+    expect run_command("az {command}").exit_code == exit_code
+    power_loss()
+    if exit_code is 1 | 3 { expect run_command("az home 20").exit_code == 0 }
+    expect progress() is none
+  })
+}
+
+test "a pass outlasts wrong usage, a plan and a refusal for the limits" with scenarios {
+  (command, exit_code) = each(
+    ("move 541", 1),
+    ("move 0 --via 541", 1),
+    ("point 200 --way cw", 1),
+    ("track too_long", 1),
+    ("plan too_long", 1),
+    ("plan pass", 0),
+    ("home north", 2),
+    ("point 360", 2),
+    ("track missing", 2),
+  )
+
+  with_mount(() => {
+    write_bearings("too_long", too_long)
+    write_bearings("pass", [180, 0, 170, 100])
+    expect run_command("az track pass --until 3").exit_code == 0
+    expect run_command("az {command}").exit_code == exit_code
+    expect progress() == 3 and true_position() == 530
+  })
+}
+
+test "a move that the encoder or the disk stops from starting leaves the pass" with scenarios {
+  command = each("move 30", "point 30", "track pass")
+  with_pass(() => {
+    if each(false, true) {
+      write_file("az/simulated-mount", "north")
+      expect run_command("az {command}").exit_code == 4
+      write_file("az/simulated-mount", "20")
+    } else {
+      scenarios.set_disk_fault(:full)
+      expect run_command("az {command}").exit_code == 4
+      scenarios.set_disk_fault(:ok)
+    }
+
+    expect progress() == 3 and true_position() == 20
+  })
+}
+
+test "dropping a pass doesn't change what recover says the journal ends with" with scenarios {
+  with_pass(() => {
+    expect run_command("az move 20").exit_code == 0
+    expect run_command("az recover")
+      == printed("journal ends with a leg completed at 20\nposition 20 (turn 0, encoder 20)")
+  })
+}
