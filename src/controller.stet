@@ -29,6 +29,7 @@ pub type DriveFault =
 
 pub data WrongHome { position: Int, reading: Int }
 pub data NotABearing {}
+pub data NoPass {}
 pub data PastEndOfPass { bearing_count: Int }
 
 fn read_encoder(axis: Axis) -> Int {
@@ -406,6 +407,20 @@ pub fn track(edit journal: Journal, bearings: [Int], until: Int?) -> Position {
   goal = bearings_to_reach(until, bearings.size)
   (position, positions) = plan(edit journal, bearings)
   journal.append(:pass_started(Pass { positions }))
+  follow(edit journal, position, goal)
+}
+
+// Goes on with the unfinished pass, and returns the new position.
+pub fn resume(edit journal: Journal, until: Int?) -> Position {
+  // This comes first, since the recovery may finish the pass, and wrong usage changes nothing.
+  goal = if journal.pass is some(pass) and not pass.is_finished() {
+    bearings_to_reach(until, pass.positions.size)
+  } else {
+    _ = recover(edit journal)
+    fail NoPass {}
+  }
+
+  position = recover(edit journal)
   follow(edit journal, position, goal)
 }
 

@@ -317,3 +317,32 @@ test "a pass whose entry can't be synced moves nothing" {
   expect track(edit log, [20, 40], none) fails error.Error { .. }
   expect Drive.send never called
 }
+
+test "a pass outlasts a jam, a failed drive and a failed encoder" {
+  var log = homed_at(0, tolerance: 0)
+  _ = track(edit log, [20, 40, 60, 30], 1)
+  match each(0..3) {
+    0 => Drive.jams_at = 30
+    1 => Drive.send.answer_next(:failed("overcurrent"))
+    else => {
+      Drive.read_encoder.answer_next(:reads(20))
+      Drive.read_encoder.answer_next(:timed_out)
+    }
+  }
+
+  expect resume(edit log, none) fails DriveFault
+  expect leg_ends() == [20, 40] and log.pass?.reached == 1
+
+  is_on_bearing = Drive.position == 40
+  Drive.jams_at = none
+  expect resume(edit log, none) == 30
+  expect leg_ends()[2..] == if is_on_bearing { [60, 30] } else { [40, 60, 30] }
+}
+
+test "resume keeps to the turn that was chosen, even once another is nearer" {
+  var log = homed_at(0)
+  Drive.send.answer_next(:failed("overcurrent"))
+  expect track(edit log, [170, 175], none) fails DriveFault
+  Drive.position = -50
+  expect resume(edit log, none) == 175
+}

@@ -10,7 +10,9 @@ import axis/axis { Axis, CountsPerTurn, Position, is_tolerance }
 import axis/slew { OutsideLimits, Way }
 import journal/journal { Journal, OpenError }
 import ./bearing_file { BadFile, max_bearings }
-import ./controller { Drive, DriveFault, NeedsHoming, NotABearing, PastEndOfPass, WrongHome }
+import ./controller {
+  Drive, DriveFault, NeedsHoming, NoPass, NotABearing, PastEndOfPass, WrongHome,
+}
 import ./simulator { Mount }
 
 // Each slew starts where the mount was just found, and none follows a recovery that failed.
@@ -44,6 +46,7 @@ type Command =
   | point(bearing: Int, Point)  // slew to an angle within one turn
   | track(file: cli.File, Follow)  // start a pass through the bearings in a file, and follow it
   | plan(file: cli.File)  // show where that pass would run
+  | resume(Follow)  // go on with the unfinished pass
   | recover(Recover)  // work out the position from the journal and the encoder
   | push(counts: Int)  // simulate wind or a hand turning the mount, unknown to the controller
 
@@ -132,6 +135,7 @@ fn run(folder: Path, command: Command) fails Failure {
         exit: :wrong_usage,
         message: "a bearing is from 0 to {axis.counts_per_turn - 1}",
       }
+      NoPass(_) => Failure { exit: :refused, message: "there's no unfinished pass" }
       PastEndOfPass(end) => Failure {
         exit: :wrong_usage,
         message: "--until is from 1 to {end.bearing_count}, the number of bearings",
@@ -161,7 +165,7 @@ fn mount_for(command: Command, folder: Path, axis: Axis) -> Mount {
   match command {
     :move(_, move) => Mount { folder, axis, crash_after: move.crash_after }
     :point(_, point) => Mount { folder, axis, crash_after: point.crash_after }
-    :track(_, follow) => Mount { folder, axis, crash_after: follow.crash_after }
+    :track(_, follow) | :resume(follow) => Mount { folder, axis, crash_after: follow.crash_after }
     :recover(recover) => Mount { folder, axis, forced_reading: recover.encoder }
     :init(_) | :home(_) | :plan(_) | :push(_) => Mount { folder, axis }
   }
@@ -215,6 +219,11 @@ fn perform(edit log: Journal, folder: Path, command: Command) {
     :plan(file) => {
       (_, positions) = controller.plan(edit log, bearing_file.load(file.path(), log.axis))
       Console.print("pass would run {describe_ends(positions)}")
+    }
+    :resume(follow) => {
+      position = controller.resume(edit log, follow.until)
+      print_pass(log)
+      print_position(log.axis, position)
     }
     :push(counts) => {
       position = Mount { folder, axis: log.axis }.turn_by(counts) catch e {

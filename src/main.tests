@@ -769,6 +769,8 @@ fn with_pass(scene: fn()) {
   })
 }
 
+fn no_pass() -> CommandResult { failed(1, "there's no unfinished pass") }
+
 // Recovers the position, and returns how many bearings are reached if a pass is still unfinished.
 fn progress() -> Int? {
   recovery = run_command("az recover")
@@ -804,7 +806,8 @@ test "an --until outside the pass is wrong usage, even if the pass doesn't fit" 
   with_pass(() => {
     write_bearings("other", too_long)
     expect run_command("az push 5").exit_code == 0
-    expect run_command("az track {each("pass", "other")} --until {until}").exit_code == 2
+    command = each("track pass", "track other", "resume")
+    expect run_command("az {command} --until {until}").exit_code == 2
     expect run_command("az push -5").exit_code == 0
     expect progress() == 3
   })
@@ -831,6 +834,9 @@ test "a pass is dropped by a disagreement, by homing and by any move that's acce
     power_loss()
     if exit_code is 1 | 3 { expect run_command("az home 20").exit_code == 0 }
     expect progress() is none
+
+    position = true_position()
+    expect run_command("az resume") == no_pass() and true_position() == position
   })
 }
 
@@ -878,5 +884,75 @@ test "dropping a pass doesn't change what recover says the journal ends with" wi
     expect run_command("az move 20").exit_code == 0
     expect run_command("az recover")
       == printed("journal ends with a leg completed at 20\nposition 20 (turn 0, encoder 20)")
+  })
+}
+
+test "a pass is tracked on the turn that it fits on, and resumed after a crash" with scenarios {
+  with_tolerance(10, () => {
+    write_bearings("first.txt", [170, 260, 350, 80, 120])
+    expect run_command("az track first.txt") == printed(
+      "pass from 170 to 480, 5 of 5 bearings reached\nposition 480 (turn 1, encoder 120)"
+    )
+
+    write_bearings("second.txt", [140, 170, 200, 260])
+    expect run_command("az plan second.txt") == printed("pass would run from 140 to 260")
+    expect run_command("az track second.txt --crash-after 380")
+      == failed(5, "simulated crash, with the mount really at 180")
+    expect run_command("az recover") == printed(
+      "journal ends in a leg from 170 to 200, of a move to 200\npass from 140 to 260, 2 of 4 bearings reached\nposition 180 (turn 0, encoder 180)"
+    )
+
+    write_bearings("second.txt", too_long)
+    expect run_command("az track second.txt")
+      == failed(1, "on every turn, the pass would go outside the cable wrap limits, -540 to 540")
+    expect run_command("az resume --until 3") == printed(
+      "pass from 140 to 260, 3 of 4 bearings reached\nposition 200 (turn 0, encoder 200)"
+    )
+  })
+}
+
+test "a pass is stepped through without its file, and ends for good" with scenarios {
+  with_pass(() => {
+    remove_file("pass")
+    expect run_command("az push -3").exit_code == 0
+    expect run_command("az resume --until 3")
+      == printed("pass from -10 to 150, 3 of 5 bearings reached\nposition 17 (turn 0, encoder 17)")
+    expect run_command("az resume --until 6")
+      == failed(2, "--until is from 1 to 5, the number of bearings")
+    expect run_command("az resume --until 4")
+      == printed("pass from -10 to 150, 4 of 5 bearings reached\nposition 25 (turn 0, encoder 25)")
+    expect run_command("az resume --until 5") == printed(
+      "pass from -10 to 150, 5 of 5 bearings reached\nposition 150 (turn 0, encoder 150)"
+    )
+
+    expect run_command("az push 3").exit_code == 0
+    expect run_command("az resume") == no_pass() and true_position() == 153
+  })
+}
+
+test "after a crash on the last bearing, the next recovery finishes the pass" with scenarios {
+  with_pass(() => {
+    expect run_command("az resume --crash-after 130").exit_code == 5
+    if each(false, true) {
+      expect progress() is none
+    } else {
+      expect run_command("az resume --crash-after 0") == printed(
+        "pass from -10 to 150, 5 of 5 bearings reached\nposition 150 (turn 0, encoder 150)"
+      )
+    }
+
+    expect run_command("az resume") == no_pass()
+  })
+}
+
+test "with no pass, resume is only refused once it has recovered the position" with scenarios {
+  with_tolerance(10, () => {
+    expect run_command("az push 10").exit_code == 0
+    expect run_command("az resume --until 0").exit_code == 2
+    expect run_command("az resume --until 7") == no_pass()
+    expect run_command("az recover").stdout.starts_with("journal ends with a recovery at 10\n")
+
+    expect run_command("az push 11").exit_code == 0
+    expect run_command("az resume").exit_code == 3
   })
 }
