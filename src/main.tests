@@ -1103,3 +1103,82 @@ test "passes match a simple model" (orders: Orders) with scenarios {
     }
   })
 }
+
+// The mount goes out and back, so only the journal can tell how much of this pass is left.
+const out_and_back: List<Int> = [20, 50, 20]
+
+// Expects what's left of `out_and_back` to be visited in order, with no travel but that.
+fn expect_rest_of_pass(reached: Int) {
+  for index in reached..out_and_back.size {
+    travel = (out_and_back[index] - true_position()).abs()
+    step = run_command("az resume --until {index + 1} --crash-after {travel + 1}")
+    expect step.stdout.starts_with("pass from 20 to 20, {index + 1} of 3 bearings reached\n")
+    expect true_position() == out_and_back[index]
+  }
+
+  expect run_command("az resume") == no_pass()
+}
+
+test "a crash at any count of a pass leaves just the bearings that remain" with scenarios {
+  travel = each(0..=80)
+  with_tolerance(0, () => {
+    write_bearings("pass", out_and_back)
+    expect run_command("az track pass --crash-after {travel}").exit_code == 5
+    power_loss()
+
+    reached = [20, 50, 80].count(distance => distance <= travel)
+    expect (progress() else 3) == reached
+    expect_rest_of_pass(reached)
+  })
+}
+
+test "whatever fails, a mount that has moved for a pass can finish it" with scenarios {
+  with_journal(each(false, true), () => {
+    write_bearings("pass", out_and_back)
+    first_try = simulate(() => run_command("az track pass --until 2"))
+    power_loss()
+
+    reached = progress() else {
+      expect first_try.exit_code != 0 and true_position() == 0
+      return
+    }
+
+    expect reached == out_and_back[..2].count(position => position <= true_position())
+    expect_rest_of_pass(reached)
+  })
+}
+
+test "whatever fails, a move only turns the mount once the pass is gone" with scenarios {
+  with_pass(() => {
+    first_try = simulate(() => run_command("az move 10"))
+    power_loss()
+    if progress() is some(reached) {
+      expect reached == 3 and first_try.exit_code != 0 and true_position() == 20
+    }
+  })
+}
+
+test "losing the log's end doesn't bring back a pass that's over" with scenarios {
+  command = each("move 20", "track here", "resume")
+  with_pass(() => {
+    write_bearings("here", [20])
+    expect run_command("az {command}").exit_code == 0
+    position = true_position()
+    size = each(1, 10, 20, 40, 100)
+    lose_end_of_log(size, each(none, 0))
+
+    // The log's last 17 bytes are a mark of its own, and not an entry.
+    (exit_code, why) = if size < 17 { (1, "no unfinished pass") } else { (4, "journal is damaged") }
+    refusal = run_command("az resume")
+    expect refusal.exit_code == exit_code and refusal.stderr.contains(why)
+    expect true_position() == position
+  })
+}
+
+test "two commands at once in a pass act as if one ran after the other" with scenarios {
+  second = each("az resume", "az resume --until 4", "az track pass --until 1", "az move 0")
+  with_pass(() => {
+    check_concurrent("az resume", second, reads: ["az push 0"], busy: ["another"])
+    expect recovers_true_position()
+  })
+}
