@@ -116,6 +116,8 @@ pub fn target_for(axis: Axis, from: Position, bearing: Int, way: Way) -> Positio
 pub fn Way.turn(self, axis: Axis, from: Position, bearing: Int) -> Int {
   require axis.is_reading(bearing)
 
+  claim @allows_turn(axis, result) and (from + result).floor_mod(axis.counts_per_turn) == bearing
+
   clockwise = (bearing - from).floor_mod(axis.counts_per_turn)
   goes_clockwise = match self {
     :shortest => 2 * clockwise <= axis.counts_per_turn
