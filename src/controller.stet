@@ -3,9 +3,9 @@
 import error
 import axis/axis { Axis, Position }
 import axis/course
-import axis/pass { Pass }
+import axis/pass { Pass, advances, continues }
 import axis/slew { Leg, Way }
-import journal/journal { Entry, Journal }
+import journal/journal { Entry, Journal, is_in_step }
 
 pub port Drive {
   // Returns the angle within one turn.
@@ -61,7 +61,10 @@ pub fn recover(edit journal: Journal) -> Position {
       and journal.axis.agrees(result, expected, reading)
   }
 
-  claim if succeeds { journal.latest.says_at(result) }
+  claim if succeeds {
+    journal.latest.says_at(result) and journal.axis.allows(result)
+  }
+
   claim if succeeds and journal.axis.tolerance is some(tolerance) {
     (old journal.latest).is_within(tolerance, result)
   }
@@ -100,7 +103,7 @@ pub fn recover(edit journal: Journal) -> Position {
     fails NeedsHoming.not_homed and journal.latest == old journal.latest
   }
 
-  claim before Journal.append(_, entry) { entry is not :homed(_) }
+  claim before Journal.append(_, entry) { entry is not :homed(_) and not entry.is_about_pass() }
 
   // A reading is a disagreement just when it fits no allowed position, or two, or one that's beyond
   // the tolerance.
@@ -132,6 +135,10 @@ pub fn recover(edit journal: Journal) -> Position {
     }
   }
 
+  // Every recovery counts toward a pass, and only a disagreement drops one.
+  claim if succeeds { advances(old journal.pass, result, journal.pass) }
+  claim if fails { journal.pass == old journal.pass or journal.latest is :lost }
+
   position = locate(edit journal)
   if entry_for(position, journal.latest) is some(entry) { journal.append(entry) }
   position
@@ -150,6 +157,8 @@ pub fn locate(edit journal: Journal) -> Position {
   claim if succeeds and journal.axis.tolerance is some(tolerance) {
     (old journal.latest).is_within(tolerance, result)
   }
+
+  claim if succeeds { journal.pass == old journal.pass }
 
   expected = journal.latest.expected() else fail NeedsHoming.not_homed
   reading = read_encoder(journal.axis)
@@ -204,6 +213,8 @@ pub fn home(edit journal: Journal, position: Int) {
     Journal.append failed _
   }
 
+  claim journal.pass is none or Journal.append failed _
+
   if journal.latest.expected() is not none { journal.append(:lost) }
 
   // The log drops a damaged last record, so either way a second entry follows that one.
@@ -254,6 +265,11 @@ pub fn move(edit journal: Journal, waypoints: [Int], target: Int) {
     recover failed _ or drop_pass failed _ or slew_to failed _
   }
 
+  // It drops any pass once it's accepted, even with nowhere to go, and not if it's refused.
+  claim before slew_to(log) { not log.has_unfinished_pass() }
+  claim if succeeds { not journal.has_unfinished_pass() }
+  claim if slew.route failed _ { journal.pass == old journal.pass }
+
   stops = slew.route(journal.axis, waypoints, target)
   var position = recover(edit journal)
   drop_pass(edit journal)
@@ -261,6 +277,8 @@ pub fn move(edit journal: Journal, waypoints: [Int], target: Int) {
     invariant last recover returned position and journal.latest.says_at(position)
     invariant slew_to.calls.size == index and slew_to never failed and recover never failed
     invariant journal.axis == old journal.axis and journal.axis.allows(position)
+    invariant not journal.has_unfinished_pass()
+    invariant is_in_step(journal.axis, journal.latest, journal.pass)
     invariant index == 0 or position == stops[index - 1]
 
     slew_to(edit journal, position, stop, target)
@@ -321,8 +339,24 @@ fn slew_to(edit journal: Journal, from: Position, stop: Position, target: Positi
       or last Drive.send(leg) returned _ and last recover returned found and found != leg.to
   }
 
+  claim is_in_step(journal.axis, journal.latest, journal.pass)
+
+  claim if not (old journal).has_unfinished_pass() { not journal.has_unfinished_pass() }
+
+  // A pass outlasts any failure but a disagreement. If `stop` is its next position, then arriving
+  // reaches that bearing and its repeats, and no other is reached on the way.
+  claim continues(old journal.pass, journal.pass) or fails and journal.latest is :lost
+  claim if succeeds and old journal.pass is some(pass) and pass.is_next(stop) {
+    advances(pass, stop, journal.pass)
+  }
+
   var position = from
   while position != stop {
+    invariant continues(old journal.pass, journal.pass)
+    invariant if old journal.pass is some(pass) and pass.is_next(stop) {
+      advances(pass, position, journal.pass)
+    }
+
     invariant journal.axis == old journal.axis and journal.latest.says_at(position)
     invariant recover never failed
     invariant if Drive.send called {
@@ -373,6 +407,11 @@ pub fn point(edit journal: Journal, bearing: Int, way: Way) -> Position {
       and turning == way
   }
 
+  // It drops any pass once it's accepted, even with nowhere to go, and not if it's refused.
+  claim before slew_to(log) { not log.has_unfinished_pass() }
+  claim if succeeds { not journal.has_unfinished_pass() }
+  claim if slew.target_for failed _ { continues(old journal.pass, journal.pass) }
+
   if not journal.axis.is_reading(bearing) { fail NotABearing {} }
   position = recover(edit journal)
   target = slew.target_for(journal.axis, position, bearing, way)
@@ -385,6 +424,12 @@ pub fn point(edit journal: Journal, bearing: Int, way: Way) -> Position {
 
 // Gives up any unfinished pass, since the mount has been told to go somewhere else.
 fn drop_pass(edit journal: Journal) {
+  proved require journal.latest is :homed(_) | :completed(_) | :recovered(_)
+
+  claim journal.axis == old journal.axis and journal.latest == old journal.latest
+  claim if succeeds { not journal.has_unfinished_pass() } else { Journal.append failed _ }
+  claim before Journal.append(_, entry) { entry is :pass_dropped }
+
   if journal.has_unfinished_pass() { journal.append(:pass_dropped) }
 }
 
@@ -394,6 +439,28 @@ pub fn plan(edit journal: Journal, bearings: [Int]) -> (Position, List<Position>
   require bearings.size > 0, bearings.all(bearing => journal.axis.is_reading(bearing))
 
   claim never uses Drive.send
+  claim never uses Journal.append except [recover]
+  claim journal.axis == old journal.axis
+  claim continues(old journal.pass, journal.pass) or fails and journal.latest is :lost
+
+  claim if succeeds {
+    last recover returned found and found == result.0 and recover never failed
+  }
+
+  claim if succeeds {
+    journal.latest.says_at(result.0) and journal.axis.allows(result.0)
+  }
+
+  claim if succeeds { course.follows(journal.axis, bearings, result.1) }
+
+  // A pass that fits on some turn is never refused, and none that fits starts nearer the mount.
+  claim every other: List<Position> {
+    if course.follows(journal.axis, bearings, other) {
+      if succeeds { course.is_preferred(result.0, result.1[0], other[0]) } else { recover failed _ }
+    }
+  }
+
+  claim before recover { course.through returned _ }
 
   shape = course.through(journal.axis, bearings)
   position = recover(edit journal)
@@ -404,6 +471,31 @@ pub fn plan(edit journal: Journal, bearings: [Int]) -> (Position, List<Position>
 pub fn track(edit journal: Journal, bearings: [Int], until: Int?) -> Position {
   require bearings.size > 0, bearings.all(bearing => journal.axis.is_reading(bearing))
 
+  // The pass that's journaled and followed is the one that `plan` chose for these bearings.
+  claim before Journal.append(_, entry) {
+    if entry is :pass_started(pass) {
+      last plan returned chosen and pass.positions == chosen.1 and pass.reached == 0
+    }
+  }
+
+  claim never uses Drive.send except [follow]
+  claim before plan(_, planned) { planned == bearings and (until else 1) <= bearings.size }
+  claim before follow(log, from, goal) {
+    last plan returned chosen
+      and from == chosen.0
+      and advances(Pass { positions: chosen.1 }, from, log.pass)
+      and goal == (until else bearings.size)
+  }
+
+  claim if succeeds { last follow returned result }
+  claim if fails and (until else 1) <= bearings.size {
+    plan failed _ or Journal.append failed _ or follow failed _
+  }
+
+  claim if plan failed _ {
+    continues(old journal.pass, journal.pass) or journal.latest is :lost
+  }
+
   goal = bearings_to_reach(until, bearings.size)
   (position, positions) = plan(edit journal, bearings)
   journal.append(:pass_started(Pass { positions }))
@@ -412,6 +504,28 @@ pub fn track(edit journal: Journal, bearings: [Int], until: Int?) -> Position {
 
 // Goes on with the unfinished pass, and returns the new position.
 pub fn resume(edit journal: Journal, until: Int?) -> Position {
+  // It follows the pass that's in the journal, and never one that's dropped or finished.
+  claim never uses Journal.append except [recover, follow]
+  claim never uses Drive.send except [follow]
+  claim before follow(log, from, goal) {
+    (old journal).pass is some(pass)
+      and not pass.is_finished()
+      and last recover returned from
+      and advances(pass, from, log.pass)
+      and goal == (until else pass.positions.size)
+  }
+
+  claim if succeeds { last follow returned result }
+  claim if fails and old journal.pass is some(pass) and not pass.is_finished() {
+    if (until else 1) <= pass.positions.size {
+      recover failed _ or follow failed _
+    } else {
+      recover never called
+    }
+  }
+
+  claim continues(old journal.pass, journal.pass) or fails and journal.latest is :lost
+
   // This comes first, since the recovery may finish the pass, and wrong usage changes nothing.
   goal = if journal.pass is some(pass) and not pass.is_finished() {
     bearings_to_reach(until, pass.positions.size)
@@ -433,8 +547,40 @@ fn bearings_to_reach(until: Int?, bearing_count: Int) -> Int {
 // Slews from `from`, where the mount was just found, to each position that the journal's pass has
 // left, until `goal` bearings are reached. Returns the new position.
 fn follow(edit journal: Journal, from: Position, goal: Int) -> Position {
+  proved require journal.latest.says_at(from) and journal.axis.allows(from)
+  proved require journal.pass is some(pass) and goal <= pass.positions.size
+
+  claim never uses Journal.append except [slew_to]
+  claim never uses Drive.send except [slew_to]
+  claim continues(old journal.pass, journal.pass) or fails and journal.latest is :lost
+
+  // Each slew is a move to the first bearing that isn't reached, at the position first chosen.
+  claim before slew_to(log, _, stop, target) {
+    continues((old journal).pass, log.pass)
+      and log.pass is some(pass)
+      and pass.is_next(stop)
+      and pass.reached < goal
+      and target == stop
+      and slew_to never failed
+  }
+
+  // It stops for nothing but a slew that fails, and passes over no bearing.
+  claim if fails { slew_to failed _ }
+  claim if succeeds {
+    journal.latest.says_at(result) and journal.pass is some(pass) and pass.reached >= goal
+  }
+
+  claim if succeeds and old journal.pass is some(was) and journal.pass is some(now) {
+    every i in was.reached..now.reached {
+      any slew_to(_, _, stop) returned _ { stop == now.positions[i] }
+    }
+  }
+
   var position = from
   while journal.pass is some(pass) and pass.reached < goal {
+    invariant journal.latest.says_at(position) and journal.axis.allows(position)
+    invariant continues(old journal.pass, journal.pass) and slew_to never failed
+
     stop = pass.positions[pass.reached]
     slew_to(edit journal, position, stop, stop)
     position = stop

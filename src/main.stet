@@ -182,6 +182,24 @@ fn perform(edit log: Journal, folder: Path, command: Command) {
     command is :point(given, options) and given == bearing and options.way == way
   }
 
+  // Only `track` starts a pass, with the bearings in its file, and only it and `resume` follow one.
+  claim before Journal.append(_, entry) { entry is not :pass_started(_) or command is :track(_, _) }
+  claim before controller.track(_, bearings, until) {
+    command is :track(_, options)
+      and options.until == until
+      and last bearing_file.load returned loaded
+      and loaded == bearings
+  }
+
+  claim before controller.resume(_, until) {
+    command is :resume(options) and options.until == until
+  }
+
+  claim before Drive.send(_) {
+    command is :move(_, _) | :point(_, _) | :track(_, _)
+      or command is :resume(_) and (old log).has_unfinished_pass()
+  }
+
   // Once an operator has given a position, the old one is gone, unless the disk refuses to say so.
   claim if command is :home(given) {
     if succeeds {

@@ -32,6 +32,11 @@ pub fn Axis.allows(self, position: Int) -> Bool {
   @min <= position <= @max
 }
 
+pub spec fn Axis.allows_all(self, positions: [Position]) -> Bool {
+  opaque
+  every position in positions { @min <= position <= @max }
+}
+
 pub fn Axis.is_reading(self, reading: Int) -> Bool {
   claim result == (reading.floor_mod(@counts_per_turn) == reading)
 

@@ -15,13 +15,38 @@ pub fn Pass.is_finished(self) -> Bool {
 }
 
 pub fn Pass.fits(self, axis: Axis) -> Bool {
-  claim result == every position in @positions { axis.min <= position <= axis.max }
+  claim result == axis.allows_all(@positions)
 
   @positions.all(position => axis.allows(position))
+}
+
+// Whether the first bearing that isn't reached is at `position`.
+pub spec fn Pass.is_next(self, position: Int) -> Bool {
+  @reached < @positions.size and @positions[@reached] == position
+}
+
+// Whether `later` is the same pass as `earlier`, and no less far along, or there's neither.
+pub spec fn continues(earlier: Pass?, later: Pass?) -> Bool {
+  match (earlier, later) {
+    (some(was), some(now)) => now.positions == was.positions and now.reached >= was.reached
+    (none, none) => true
+    else => false
+  }
+}
+
+// Whether `later` is what `earlier` becomes when the mount is found at `position`.
+pub spec fn advances(earlier: Pass?, position: Int, later: Pass?) -> Bool {
+  continues(earlier, later)
+    and if earlier is some(was) and later is some(now) {
+      not now.is_next(position)
+        and every i in was.reached..now.reached { now.positions[i] == position }
+    }
 }
 
 // Records that the mount was found at `position`. If that's the next bearing's, it's reached, and
 // so are any repeats of it.
 pub fn Pass.reach(edit self, position: Position) {
+  claim advances(old self, position, self)
+
   while @positions.get(@reached) == position { @reached += 1 }
 }

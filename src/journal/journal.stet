@@ -8,7 +8,7 @@ import bytes { Bytes }
 import error
 import io
 import axis/axis { Axis, Position }
-import axis/pass { Pass }
+import axis/pass { Pass, advances }
 import axis/slew { Leg }
 import server/wal
 
@@ -99,11 +99,41 @@ pub spec fn Entry.may_follow(self, previous: Entry, axis: Axis) -> Bool {
   }
 }
 
+// Whether this entry turns the pass `earlier` into `later`, if it comes after `previous`.
+pub spec fn Entry.turns_pass(self, previous: Entry, earlier: Pass?, later: Pass?) -> Bool {
+  match self {
+    :homed(at) | :completed(at) | :recovered(at) => advances(earlier, at, later)
+    :started(_, _) => later == earlier
+    :pass_started(pass) => match previous {
+      :homed(at) | :completed(at) | :recovered(at) => advances(pass, at, later)
+      :started(_, _) => later == pass
+      else => later is none
+    }
+    :configured(_) | :dropped(_) | :lost | :pass_dropped => later is none
+  }
+}
+
+// Whether any pass is inside the limits, has a known position to go on from, and has counted the
+// bearing that the mount is standing on.
+pub spec fn is_in_step(axis: Axis, latest: Entry, current: Pass?) -> Bool {
+  opaque
+  not latest.is_about_pass()
+    and if current is some(pass) {
+      axis.allows_all(pass.positions) and match latest {
+        :homed(at) | :completed(at) | :recovered(at) => not pass.is_next(at)
+        else => latest is :started(_, _)
+      }
+    }
+}
+
 // Brings the latest entry and the pass up to date with `entry`, as it's appended or replayed.
 //
 // A pass's progress has no entries of its own, so no crash can come between finding the mount on a
 // bearing and counting that bearing, or between losing the position and dropping the pass.
 fn apply(entry: Entry, edit latest: Entry, edit current: Pass?) {
+  claim latest == if entry.is_about_pass() { old latest } else { entry }
+  claim entry.turns_pass(old latest, old current, current)
+
   match entry {
     :pass_started(pass) => current = pass
     :pass_dropped => current = none
@@ -130,6 +160,7 @@ pub unique type Journal {
   pub readonly latest: Entry,  // the latest that isn't about a pass
   pub readonly pass: Pass?,    // a finished pass may stay here until the next checkpoint
 }
+  claim is_in_step(@axis, @latest, @pass)
 
 pub fn Journal.has_unfinished_pass(self) -> Bool { @pass is some(pass) and not pass.is_finished() }
 
@@ -213,6 +244,8 @@ fn Journal.of(
   latest: Entry,
   take pass: Pass?,
 ) -> Journal {
+  proved require is_in_step(axis, latest, pass)
+
   log.set_checkpoint_size(checkpoint_bytes)
   Journal { folder, log, count, axis, latest, pass }
 }
@@ -241,6 +274,7 @@ pub fn Journal.append(edit self, entry: Entry) {
 
   claim @axis == old @axis
   claim @latest == if succeeds and not entry.is_about_pass() { entry } else { old @latest }
+  claim if succeeds { entry.turns_pass(old @latest, old @pass, @pass) } else { @pass == old @pass }
   claim if succeeds {
     last wal.BlockingLog.append(_, record) returned _ and record == bytes.encode(entry)
   }
@@ -253,8 +287,9 @@ pub fn Journal.append(edit self, entry: Entry) {
   claim if succeeds { @count == old @count + 1 and save_count returned _ }
   claim fails == (wal.BlockingLog.append failed _ or save_count failed _)
   claim wal.BlockingLog.append.calls.size == 1
-  claim before write_checkpoint(axis, count, latest) {
+  claim before write_checkpoint(axis, count, latest, pass) {
     axis == (old self).axis
+      and entry.turns_pass((old self).latest, (old self).pass, pass)
       and count == (old self).count + 1
       and latest == if entry.is_about_pass() { (old self).latest } else { entry }
   }
@@ -296,7 +331,8 @@ fn write_checkpoint(axis: Axis, count: Size, latest: Entry, current: Pass?, put:
 fn put_record(record: [u8], put: fn([u8])) { put(record) }
 
 // What the records of a log have said so far.
-data Replay { axis: Axis? = none, latest: Entry = :lost, pass: Pass? = none, count: Size = 0 }
+type Replay { axis: Axis? = none, latest: Entry = :lost, pass: Pass? = none, count: Size = 0 }
+  claim if @axis is some(axis) { is_in_step(axis, @latest, @pass) } else { @pass is none }
 
 // Returns false for a record that this program wouldn't have written here.
 fn Replay.add(edit self, record: [u8]) -> Bool {
@@ -304,6 +340,7 @@ fn Replay.add(edit self, record: [u8]) -> Bool {
   claim if result {
     bytes.try_decode<Entry>(record) is some(entry)
       and @latest == (if entry.is_about_pass() { old @latest } else { entry })
+      and entry.turns_pass(old @latest, old @pass, @pass)
       and @axis == if entry is :configured(axis) { axis } else { old @axis }
   } else {
     self == old self
