@@ -324,6 +324,11 @@ fn slew_to(edit journal: Journal, from: Position, stop: Position, target: Positi
       }
   }
 
+  // So every leg is on the straight way from `from` to `stop`.
+  claim before Drive.send(leg) {
+    Leg { from, to: stop }.passes(leg.from) and leg.heads_for(stop)
+  }
+
   claim if from == stop { succeeds and recover never called }
   claim if succeeds and from != stop {
     last Drive.send(leg) returned :stopped and leg.to == stop and last recover returned stop
@@ -358,7 +363,7 @@ fn slew_to(edit journal: Journal, from: Position, stop: Position, target: Positi
     }
 
     invariant journal.axis == old journal.axis and journal.latest.says_at(position)
-    invariant recover never failed
+    invariant recover never failed and Leg { from, to: stop }.passes(position)
     invariant if Drive.send called {
       last Drive.send(previous) returned :stopped
         and previous.to == position

@@ -223,10 +223,14 @@ pub fn open(folder: Path) -> Journal {
   log = wal.open_blocking(folder, log_name, record => replay.add(record))
 
   // Without this step, the proof takes a long search.
-  prove if replay.axis is some(found) {
-    any Replay.add(_, record) returned true {
-      bytes.try_decode<Entry>(record) == :configured(found)
-    }
+  prove if Replay.add called {
+    last Replay.add(seen, record) returned true
+      and seen.latest == replay.latest
+      and seen.pass == replay.pass
+      and bytes.try_decode<Entry>(record) is some(entry)
+      and (entry.is_about_pass() or entry == replay.latest)
+  } else {
+    replay.axis is none
   }
 
   // A crash between an entry and its count leaves the log ahead, which is fine.
