@@ -34,7 +34,8 @@ None.
   message of every disagreement gives it.
 - If the disk refuses a disagreement's entry, the command asks for homing, and says that it couldn't
   record that. The next command reads the encoder afresh.
-- A path is a move through waypoints (`--via`), or a turn to a bearing in a given direction (`--way`).
+- A path is a move through waypoints (`--via`), or a turn to a bearing in a given direction
+  (`--way`).
 - The drive is taken to be standing still when the controller starts.
 - The mount may stand exactly on a limit. Past one, even by a count, it needs homing, and it has to
   be turned back inside by hand first.
@@ -60,15 +61,15 @@ None.
 - The recovery in `plan`, or in a `point` that's then refused, is like any other. It's journaled, it
   can reach a bearing, and a disagreement in it drops the pass.
 - `recover --encoder` prints the pass line too, with the bearings that were really reached.
-- `resume` succeeds if its own recovery finishes the pass. With no unfinished pass, only an `--until`
-  below 1 is wrong usage, and a mount that needs homing is exit 3.
+- `resume` succeeds if its own recovery finishes the pass. With no unfinished pass, only an
+  `--until` below 1 is wrong usage, and a mount that needs homing is exit 3.
 - A bearing in FILE is from 0 to a count short of a turn, as for `point`. Blank lines count toward a
   line's number, tabs count as spaces, and a byte-order mark makes line 1 bad. A bad FILE or
   `--until` is reported ahead of the limits.
 - A command that finds another one running fails, and doesn't wait.
-- A damaged journal stops every command until its files are moved aside and `init` is run again. That
-  includes a log with fewer entries than DIR/journal.count says. A journal that has no such file is
-  trusted, and gets one with its next entry.
+- A damaged journal stops every command until its files are moved aside and `init` is run again.
+  That includes a log with fewer entries than DIR/journal.count says. A journal that has no such
+  file is trusted, and gets one with its next entry.
 - An axis can't be changed after `init`, and nor can its tolerance, which is from 0 to a quarter
   turn, rounded down. A turn is at least 4 counts, and neither a turn nor a limit can be more than
   10^18 counts.

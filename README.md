@@ -35,11 +35,14 @@ and clockwise is positive. With 360 counts to a turn, they're degrees:
 | `axis DIR home POSITION` | Says where the mount really is. The encoder has to agree |
 | `axis DIR move TARGET [--via POSITION]...` | Slews to an unwrapped position, through any waypoints |
 | `axis DIR point BEARING [--way shortest\|cw\|ccw]` | Slews to an angle within one turn |
-| `axis DIR recover [--encoder READING]` | Shows the recovered position. `--encoder` tries a simulated reading: the position isn't kept, but a disagreement is |
+| `axis DIR track FILE [--until N]` | Starts a pass through the bearings in FILE, and follows it |
+| `axis DIR resume [--until N]` | Goes on with the unfinished pass |
+| `axis DIR plan FILE` | Shows where `track` would run that pass, and starts and moves nothing |
+| `axis DIR recover [--encoder READING]` | Shows the recovered position, and any unfinished pass. `--encoder` tries a simulated reading: the position isn't kept, but a disagreement is |
 | `axis DIR push COUNTS` | Turns the simulated mount without the controller knowing |
 
-`move` and `point` recover the position first. With `--crash-after COUNTS`, the program dies once
-the mount has traveled that far.
+`move`, `point`, `track`, `resume` and `plan` recover the position first. All but `plan` take
+`--crash-after COUNTS`, and the program then dies once the mount has traveled that far.
 
 The exit code is 1 for a refusal, 2 for wrong usage, 3 if the mount needs homing, 4 if the journal
 or the drive failed, and 5 after a simulated crash.
@@ -62,6 +65,41 @@ in force, so run it again before you move the mount.
 **A real drive must ensure that it's standing still when the controller starts,** as the simulated
 one always is. If it went on with its leg after a crash, the next leg would start from a stale
 reading, and could pass a limit.
+
+## Following a pass
+
+A pass is a file of 1 to 20,000 bearings, one on each line. Blank lines, surrounding spaces and CRLF
+are fine. The mount turns the short way from each bearing to the next, and clockwise for half a
+turn. The pass starts on the nearest turn that keeps all of it inside the limits, or the clockwise
+one of two as near, and is refused if there's none.
+
+Here the mount is at 480. Starting from 500 would meet the limit, so it unwinds to 140 beforehand:
+
+    $ printf '140\n170\n200\n260\n' > pass.txt
+    $ axis az plan pass.txt
+    pass would run from 140 to 260
+    $ axis az track pass.txt --until 1
+    pass from 140 to 260, 1 of 4 bearings reached
+    position 140 (turn 0, encoder 140)
+    $ axis az resume --crash-after 40
+    axis: simulated crash, with the mount really at 180
+    $ axis az recover
+    journal ends in a leg from 170 to 200, of a move to 200
+    pass from 140 to 260, 2 of 4 bearings reached
+    position 180 (turn 0, encoder 180)
+    $ axis az resume
+    pass from 140 to 260, 4 of 4 bearings reached
+    position 260 (turn 0, encoder 260)
+
+A bearing is reached when the mount is found exactly on its position, with all earlier ones reached.
+`--until N` stops once N are, so a station can wait at the start, and then step by its own clock.
+
+The pass is kept in the journal, so `resume` doesn't need the file, and never chooses the turn
+again. An unfinished pass outlasts crashes, failures of the drive or the disk, and a `move`, `point`
+or `track` that's refused for the limits. It's dropped by one of those that's accepted, even with
+nowhere to go, by a disagreement, and by any `home` that isn't wrong usage.
+
+A build from before there were passes takes a journal that has held one for a damaged journal.
 
 ## What's proved
 
@@ -101,10 +139,27 @@ section above says how far that is.
 - Once the journal is open, a `home` that fails leaves the position unknown, unless it fails because
   the disk refused an entry.
 
+**Passes**
+- The positions that `plan` and `track` choose face the bearings, are inside the limits, and are
+  each the short way from the one before. No other such positions start nearer the mount, or as near
+  and clockwise. If there are any, the pass isn't refused for the limits.
+- `track` journals those positions before it moves the mount. Nothing else starts a pass.
+- Each slew of `track` or `resume` goes straight to the first bearing that isn't reached, at the
+  position in the journal. They pass over none, start no slew once `--until` is met, and only stop
+  short if a slew fails.
+- A bearing is counted just when a recovery finds the mount on it, with all earlier ones reached.
+- `resume` sends nothing unless the journal had an unfinished pass. There's none once a `move` or a
+  `point` has begun to slew or has succeeded, while the position is unknown, or after a `home`,
+  unless the disk refused its entry.
+- `plan`, `resume`, a recovery, and a command that's refused for the limits keep the pass, unless
+  they lose the position, as `home` and a disagreement do.
+
 **The journal**
-- Every entry reads back as it was written. A checkpoint is given the axis and the latest entry.
-- Opening the journal gives the axis and the last entry that the log library replays, and fails
-  rather than pass over one that can't be read.
+- Every entry reads back as it was written. A checkpoint is given the axis, the latest entry about
+  the position, and any unfinished pass with its progress.
+- Opening the journal gives the axis and the last entry about the position that the log library
+  replays, and fails rather than pass over one that can't be read. Replaying an entry does to a pass
+  what appending it did.
 - Each entry is counted once the log has it, and a log that has fewer entries than were counted
   isn't opened. Keeping the count in its file, and counting the log's entries, are only tested.
 
@@ -114,6 +169,9 @@ section above says how far that is.
   joins one run's proofs to the next's. It's tested with kills, power cuts, a failing disk and
   damaged bytes, in slews, recoveries and checkpoints, with a leg open and with the position lost.
 - That a log whose end is cut off or overwritten never gives a wrong position.
+- That a pass is the same after a restart. It's tested with kills, power cuts, a failing disk and
+  checkpoints, and so is that losing the log's end doesn't bring back one that's over.
+- Reading a file of bearings.
 - That journals from before there were tolerances open with none.
 - The command line, its output and exit codes, the simulated mount, and two commands at once.
 - That a command comes to an end, and doesn't panic.
@@ -121,7 +179,8 @@ section above says how far that is.
 ## What's checked as it runs
 
 - Each reading of the encoder is within one turn, and each leg ended where it was sent.
-- Each record that's replayed is an entry, and the axis comes first and only once.
+- Each record that's replayed is an entry, the axis comes first and only once, and a pass is inside
+  the limits.
 
 A disagreement that never reached the disk is forgotten at the next start. If the encoder has come
 back into agreement by then, the mount moves without homing.
@@ -129,5 +188,5 @@ back into agreement by then, the mount moves without homing.
 ## The code
 
 src/axis/ has the arithmetic, and can't do any I/O. src/journal/ keeps entries in a write-ahead log.
-src/controller.stet joins them to a `Drive` port, which src/simulator.stet provides, and
-src/main.stet is the command. NOTES.md has the rules.
+src/controller.stet joins them to a `Drive` port, which src/simulator.stet provides.
+src/bearing_file.stet reads a pass's file, and src/main.stet is the command. NOTES.md has the rules.
