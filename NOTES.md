@@ -2,7 +2,10 @@
 
 ## Open questions about the spec
 
-None.
+- Should new limits that cut off the rest of an unfinished pass drop that pass? The ticket for
+  `limits` doesn't mention passes. Setting such limits would break rule 4, 8 or 9, so for now the
+  change is refused, with exit 1, until the pass is finished or dropped. A `move` to where the mount
+  stands drops it.
 
 ## Rules that must always hold
 
@@ -23,6 +26,11 @@ None.
 9. After a crash anywhere in a pass, `resume` visits just the bearings that remain, in order, at the
    positions first chosen.
 10. A pass that's dropped or finished never moves the mount again.
+11. Once a change of limits is printed, those are the limits until the next change, through restarts
+    and the journal's being cut back.
+12. A crash or a disk failure during a change leaves the old pair of limits or the new pair, never
+    one of each.
+13. `limits` never moves the mount.
 
 ## Other rules
 
@@ -58,21 +66,27 @@ None.
 - A pass is dropped by an entry in the journal, which comes before any leg. If the disk refuses that
   entry, or the command is killed first, nothing moves and the pass may remain. `track` replaces one
   pass with the next in a single entry.
-- The recovery in `plan`, or in a `point` that's then refused, is like any other. It's journaled, it
-  can reach a bearing, and a disagreement in it drops the pass.
+- The recovery in `plan` or `limits`, or in a `point` that's then refused, is like any other. It's
+  journaled, it can reach a bearing, and a disagreement in it drops the pass.
 - `recover --encoder` prints the pass line too, with the bearings that were really reached.
 - `resume` succeeds if its own recovery finishes the pass. With no unfinished pass, only an
   `--until` below 1 is wrong usage, and a mount that needs homing is exit 3.
 - A bearing in FILE is from 0 to a count short of a turn, as for `point`. Blank lines count toward a
   line's number, tabs count as spaces, and a byte-order mark makes line 1 bad. A bad FILE or
   `--until` is reported ahead of the limits.
-- A command that finds another one running fails, and doesn't wait.
+- Only the bearings that a pass has left, after the recovery, have to be inside new limits. The pass
+  keeps its turn, and its line still gives its first position, even if that's now outside them.
+- A minimum above the maximum is reported ahead of the recovery. Giving the limits that are already
+  in force is a change like any other, so it recovers the position.
+- A change of limits doesn't alter what `recover` says the journal ends with, but its recovery may.
+- A command that finds another one running fails, and doesn't wait. That includes showing the limits.
 - A damaged journal stops every command until its files are moved aside and `init` is run again.
   That includes a log with fewer entries than DIR/journal.count says. A journal that has no such
   file is trusted, and gets one with its next entry.
-- An axis can't be changed after `init`, and nor can its tolerance, which is from 0 to a quarter
-  turn, rounded down. A turn is at least 4 counts, and neither a turn nor a limit can be more than
-  10^18 counts.
-- The journal isn't a full history: it's cut back to its latest entry and any unfinished pass, once
-  it has grown by 64 to about 100 KB, or by the size of that pass if that's more.
+- The counts per turn can't be changed after `init`, and nor can the tolerance, which is from 0 to a
+  quarter turn, rounded down. A turn is at least 4 counts, and neither a turn nor a limit can be
+  more than 10^18 counts.
+- The journal isn't a full history: it's cut back to the limits in force, its latest entry about the
+  position and any unfinished pass, once it has grown by 64 to about 100 KB, or by the size of that
+  pass if that's more.
 - The simulated mount starts at 0, and its true position is in DIR/simulated-mount.
