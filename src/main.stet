@@ -48,6 +48,7 @@ type Command =
   | plan(file: cli.File)  // show where that pass would run
   | resume(Follow)  // go on with the unfinished pass
   | recover(Recover)  // work out the position from the journal and the encoder
+  | limits  // show the cable wrap limits
   | push(counts: Int)  // simulate wind or a hand turning the mount, unknown to the controller
 
 data Init {
@@ -167,7 +168,7 @@ fn mount_for(command: Command, folder: Path, axis: Axis) -> Mount {
     :point(_, point) => Mount { folder, axis, crash_after: point.crash_after }
     :track(_, follow) | :resume(follow) => Mount { folder, axis, crash_after: follow.crash_after }
     :recover(recover) => Mount { folder, axis, forced_reading: recover.encoder }
-    :init(_) | :home(_) | :plan(_) | :push(_) => Mount { folder, axis }
+    :init(_) | :home(_) | :plan(_) | :limits | :push(_) => Mount { folder, axis }
   }
 }
 
@@ -243,6 +244,7 @@ fn perform(edit log: Journal, folder: Path, command: Command) {
       print_pass(log)
       print_position(log.axis, position)
     }
+    :limits => Console.print("limits {log.axis.min} to {log.axis.max}")
     :push(counts) => {
       position = Mount { folder, axis: log.axis }.turn_by(counts) catch e {
         fail DriveFault.failed("{e}")

@@ -1182,3 +1182,26 @@ test "two commands at once in a pass act as if one ran after the other" with sce
     expect recovers_true_position()
   })
 }
+
+fn journal_files() -> List<List<u8>?> {
+  ["0", "1", "count"].map(ending => read_file_bytes("az/journal.{ending}"))
+}
+
+test "showing the limits doesn't read the encoder, and changes nothing" with scenarios {
+  mount = each("45", "180", "north")
+  with_pass(() => {
+    expect run_command("az resume --crash-after 20").exit_code == 5
+    write_file("az/simulated-mount", mount)
+    files = journal_files()
+    expect run_command("az limits") == printed("limits -540 to 540")
+    expect journal_files() == files and read_file("az/simulated-mount") == mount
+  })
+}
+
+test "showing the limits needs a journal, but no homing" with scenarios {
+  scenarios.run(main, autostart: false, () => {
+    expect run_command("az limits") == failed(2, "no journal here; run init")
+    expect run_command(init).exit_code == 0
+    expect run_command("az limits") == printed("limits -540 to 540")
+  })
+}
