@@ -103,7 +103,7 @@ pub fn recover(edit journal: Journal) -> Position {
     fails NeedsHoming.not_homed and journal.latest == old journal.latest
   }
 
-  claim before Journal.append(_, entry) { entry is not :homed(_) and not entry.is_about_pass() }
+  claim before Journal.append(_, entry) { entry is not :homed(_) and entry.is_about_position() }
 
   // A reading is a disagreement just when it fits no allowed position, or two, or one that's beyond
   // the tolerance.

@@ -292,7 +292,7 @@ fn describe(entry: journal.Entry) -> Text {
     :completed(at) => "ends with a leg completed at {at}"
     :recovered(at) => "ends with a recovery at {at}"
     :lost => "ends with the position lost"
-    :pass_started(_) | :pass_dropped => panic("the latest entry is never about a pass")
+    :pass_started(_) | :pass_dropped | :limits_set(_) => panic("it's about the position")
   }
 }
 

@@ -18,6 +18,13 @@ pub data Axis {
   tolerance: Int? = none,  // how far the mount may be found from where the journal has it
 } where min <= max and is_tolerance(tolerance, counts_per_turn)
 
+// A pair of cable wrap limits, which are only ever changed together.
+pub data Limits { min: Position, max: Position } where min <= max
+
+pub fn Axis.with_limits(self, limits: Limits) -> Axis {
+  Axis { ..self, min: limits.min, max: limits.max }
+}
+
 // Whether an axis may have this tolerance, which is none, or from 0 to a quarter turn.
 pub fn is_tolerance(tolerance: Int?, counts_per_turn: CountsPerTurn) -> Bool {
   claim result == if tolerance is some(counts) { 0 <= 4 * counts <= counts_per_turn } else { true }
@@ -32,9 +39,9 @@ pub fn Axis.allows(self, position: Int) -> Bool {
   @min <= position <= @max
 }
 
-pub spec fn Axis.allows_all(self, positions: [Position]) -> Bool {
+pub spec fn Axis.allows_from(self, first: Size, positions: [Position]) -> Bool {
   opaque
-  every position in positions { @min <= position <= @max }
+  every i in first..positions.size { @min <= positions[i] <= @max }
 }
 
 pub fn Axis.is_reading(self, reading: Int) -> Bool {

@@ -14,10 +14,12 @@ pub fn Pass.is_finished(self) -> Bool {
   @reached == @positions.size
 }
 
+// Whether the bearings that aren't reached are inside the limits. The mount never goes back to the
+// others, so the limits may have changed to leave those out.
 pub fn Pass.fits(self, axis: Axis) -> Bool {
-  claim result == axis.allows_all(@positions)
+  claim result == axis.allows_from(@reached, @positions)
 
-  @positions.all(position => axis.allows(position))
+  @positions[@reached..].all(position => axis.allows(position))
 }
 
 // Whether the first bearing that isn't reached is at `position`.

@@ -7,13 +7,13 @@ pub module
 import bytes { Bytes }
 import error
 import io
-import axis/axis { Axis, Position }
+import axis/axis { Axis, Limits, Position }
 import axis/pass { Pass, advances }
 import axis/slew { Leg }
 import server/wal
 
-// Each entry but those of a pass says all that's known of the position, so only the latest of them
-// is needed to recover.
+// Each entry that's about the position says all that's known of it, so only the latest of them is
+// needed to recover.
 pub type Entry =
   | configured(axis: Axis)               // always the first entry, and only the first
   | dropped(count: Size)                 // a checkpoint cut this many entries out here
@@ -24,16 +24,25 @@ pub type Entry =
   | lost                                 // the position is unknown until the mount is homed
   | pass_started(pass: Pass)             // this pass takes the place of any other
   | pass_dropped                         // the pass was given up for another move
+  | limits_set(limits: Limits)           // these limits take the place of the axis's
 
 pub Entry is Bytes { is_saved = true }
 
 claim every entry: Entry { bytes.try_decode<Entry>(bytes.encode(entry)) == entry }
 
-pub fn Entry.is_about_pass(self) -> Bool { self is :pass_started(_) | :pass_dropped }
+pub fn Entry.is_about_position(self) -> Bool {
+  self is not :pass_started(_) | :pass_dropped | :limits_set(_)
+}
+
+// Returns what this entry makes of `axis`.
+pub fn Entry.axis_after(self, axis: Axis) -> Axis {
+  if self is :limits_set(limits) { axis.with_limits(limits) } else { axis }
+}
 
 // Returns where the mount should be if this is the latest entry, or none if it has to be homed.
 pub fn Entry.expected(self) -> Position? {
-  claim (result is none) == (self is :configured(_) | :dropped(_) | :lost or @is_about_pass())
+  claim (result is none)
+    == (self is :configured(_) | :dropped(_) | :lost or not @is_about_position())
   claim if self is :homed(at) | :completed(at) | :recovered(at) { result == at }
   claim if self is :started(leg, _) {
     result is some(middle) and -1 <= 2 * middle - (leg.from + leg.to) <= 1
@@ -42,7 +51,7 @@ pub fn Entry.expected(self) -> Position? {
   match self {
     :homed(at) | :completed(at) | :recovered(at) => at
     :started(leg, _) => leg.middle()
-    :configured(_) | :dropped(_) | :lost | :pass_started(_) | :pass_dropped => none
+    :configured(_) | :dropped(_) | :lost | :pass_started(_) | :pass_dropped | :limits_set(_) => none
   }
 }
 
@@ -55,7 +64,8 @@ pub fn Entry.tolerates(self, axis: Axis, position: Position) -> Bool {
   match self {
     :homed(at) | :completed(at) | :recovered(at) => (position - at).abs() <= tolerance
     :started(leg, _) => leg.distance_to(position) <= tolerance
-    :configured(_) | :dropped(_) | :lost | :pass_started(_) | :pass_dropped => false
+    :configured(_) | :dropped(_) | :lost | :pass_started(_) | :pass_dropped | :limits_set(_) =>
+      false
   }
 }
 
@@ -64,7 +74,8 @@ pub spec fn Entry.is_within(self, counts: Int, position: Int) -> Bool {
   match self {
     :homed(at) | :completed(at) | :recovered(at) => at - counts <= position <= at + counts
     :started(leg, _) => min(leg.from, leg.to) - counts <= position <= max(leg.from, leg.to) + counts
-    :configured(_) | :dropped(_) | :lost | :pass_started(_) | :pass_dropped => false
+    :configured(_) | :dropped(_) | :lost | :pass_started(_) | :pass_dropped | :limits_set(_) =>
+      false
   }
 }
 
@@ -79,12 +90,13 @@ pub spec fn Entry.covers(self, axis: Axis, position: Int) -> Bool {
   match self {
     :homed(at) | :completed(at) | :recovered(at) => position == at and axis.min <= at <= axis.max
     :started(leg, _) => leg.is_safe(axis) and leg.passes(position)
-    :configured(_) | :dropped(_) | :lost | :pass_started(_) | :pass_dropped => false
+    :configured(_) | :dropped(_) | :lost | :pass_started(_) | :pass_dropped | :limits_set(_) =>
+      false
   }
 }
 
-// Whether this entry may be appended when `previous` is the latest.
-pub spec fn Entry.may_follow(self, previous: Entry, axis: Axis) -> Bool {
+// Whether this entry may be appended when `previous` is the latest, and `current` is the pass.
+pub spec fn Entry.may_follow(self, previous: Entry, axis: Axis, current: Pass?) -> Bool {
   match self {
     :configured(_) | :dropped(_) => false
     :homed(at) => previous is :configured(_) | :dropped(_) | :lost and axis.min <= at <= axis.max
@@ -96,6 +108,11 @@ pub spec fn Entry.may_follow(self, previous: Entry, axis: Axis) -> Bool {
     :lost => true
     :pass_started(pass) => previous is :homed(_) | :completed(_) | :recovered(_) and pass.fits(axis)
     :pass_dropped => previous is :homed(_) | :completed(_) | :recovered(_)
+    :limits_set(limits) => match previous {
+      :homed(at) | :completed(at) | :recovered(at) => limits.min <= at <= limits.max
+        and if current is some(pass) { pass.fits(axis.with_limits(limits)) }
+      else => previous is :configured(_) | :dropped(_) | :lost
+    }
   }
 }
 
@@ -103,7 +120,7 @@ pub spec fn Entry.may_follow(self, previous: Entry, axis: Axis) -> Bool {
 pub spec fn Entry.turns_pass(self, previous: Entry, earlier: Pass?, later: Pass?) -> Bool {
   match self {
     :homed(at) | :completed(at) | :recovered(at) => advances(earlier, at, later)
-    :started(_, _) => later == earlier
+    :started(_, _) | :limits_set(_) => later == earlier
     :pass_started(pass) => match previous {
       :homed(at) | :completed(at) | :recovered(at) => advances(pass, at, later)
       :started(_, _) => later == pass
@@ -113,13 +130,13 @@ pub spec fn Entry.turns_pass(self, previous: Entry, earlier: Pass?, later: Pass?
   }
 }
 
-// Whether any pass is inside the limits, has a known position to go on from, and has counted the
-// bearing that the mount is standing on.
+// Whether any pass has only bearings inside the limits left, has a known position to go on from,
+// and has counted the bearing that the mount is standing on.
 pub spec fn is_in_step(axis: Axis, latest: Entry, current: Pass?) -> Bool {
   opaque
-  not latest.is_about_pass()
+  latest.is_about_position()
     and if current is some(pass) {
-      axis.allows_all(pass.positions) and match latest {
+      axis.allows_from(pass.reached, pass.positions) and match latest {
         :homed(at) | :completed(at) | :recovered(at) => not pass.is_next(at)
         else => latest is :started(_, _)
       }
@@ -131,12 +148,13 @@ pub spec fn is_in_step(axis: Axis, latest: Entry, current: Pass?) -> Bool {
 // A pass's progress has no entries of its own, so no crash can come between finding the mount on a
 // bearing and counting that bearing, or between losing the position and dropping the pass.
 fn apply(entry: Entry, edit latest: Entry, edit current: Pass?) {
-  claim latest == if entry.is_about_pass() { old latest } else { entry }
+  claim latest == if entry.is_about_position() { entry } else { old latest }
   claim entry.turns_pass(old latest, old current, current)
 
   match entry {
     :pass_started(pass) => current = pass
     :pass_dropped => current = none
+    :limits_set(_) => return
     else => latest = entry
   }
 
@@ -156,9 +174,9 @@ pub unique type Journal {
   folder: Path,
   log: wal.BlockingLog,
   count: Size,  // how many entries have followed the first, including any that were dropped
-  pub readonly axis: Axis,
-  pub readonly latest: Entry,  // the latest that isn't about a pass
-  pub readonly pass: Pass?,    // a finished pass may stay here until the next checkpoint
+  pub readonly axis: Axis,  // with the limits that were set last
+  pub readonly latest: Entry,  // the latest that's about the position
+  pub readonly pass: Pass?,  // a finished pass may stay here until the next checkpoint
 }
   claim is_in_step(@axis, @latest, @pass)
 
@@ -191,19 +209,22 @@ pub fn create(folder: Path, axis: Axis) -> Journal {
   Journal.of(folder, log, 0, axis, first, none)
 }
 
-// Returns the journal with the axis of the log's first record, and what the rest add up to.
+// Returns the journal that the log's records add up to.
 pub fn open(folder: Path) -> Journal {
   claim if succeeds {
     last Replay.add(replay, record) returned true
+      and replay.axis == result.axis
       and replay.latest == result.latest
       and replay.pass == result.pass
       and bytes.try_decode<Entry>(record) is some(entry)
-      and (entry.is_about_pass() or entry == result.latest)
+      and (not entry.is_about_position() or entry == result.latest)
   }
 
   claim if succeeds {
     any Replay.add(_, record) returned true {
-      bytes.try_decode<Entry>(record) == :configured(result.axis)
+      bytes.try_decode<Entry>(record) is some(:configured(first))
+        and first.counts_per_turn == result.axis.counts_per_turn
+        and first.tolerance == result.axis.tolerance
     }
   }
 
@@ -225,10 +246,11 @@ pub fn open(folder: Path) -> Journal {
   // Without this step, the proof takes a long search.
   prove if Replay.add called {
     last Replay.add(seen, record) returned true
+      and seen.axis == replay.axis
       and seen.latest == replay.latest
       and seen.pass == replay.pass
       and bytes.try_decode<Entry>(record) is some(entry)
-      and (entry.is_about_pass() or entry == replay.latest)
+      and (not entry.is_about_position() or entry == replay.latest)
   } else {
     replay.axis is none
   }
@@ -274,10 +296,10 @@ fn damaged(take reason: error.Sentence) -> error.Error {
 // it.
 pub fn Journal.append(edit self, entry: Entry) {
   require entry is not :configured(_) | :dropped(_)
-  proved require entry.may_follow(@latest, @axis)
+  proved require entry.may_follow(@latest, @axis, @pass)
 
-  claim @axis == old @axis
-  claim @latest == if succeeds and not entry.is_about_pass() { entry } else { old @latest }
+  claim @axis == if succeeds { entry.axis_after(old @axis) } else { old @axis }
+  claim @latest == if succeeds and entry.is_about_position() { entry } else { old @latest }
   claim if succeeds { entry.turns_pass(old @latest, old @pass, @pass) } else { @pass == old @pass }
   claim if succeeds {
     last wal.BlockingLog.append(_, record) returned _ and record == bytes.encode(entry)
@@ -292,15 +314,16 @@ pub fn Journal.append(edit self, entry: Entry) {
   claim fails == (wal.BlockingLog.append failed _ or save_count failed _)
   claim wal.BlockingLog.append.calls.size == 1
   claim before write_checkpoint(axis, count, latest, pass) {
-    axis == (old self).axis
+    axis == entry.axis_after((old self).axis)
       and entry.turns_pass((old self).latest, (old self).pass, pass)
       and count == (old self).count + 1
-      and latest == if entry.is_about_pass() { (old self).latest } else { entry }
+      and latest == if entry.is_about_position() { entry } else { (old self).latest }
   }
 
   @log.append(bytes.encode(entry))
   @count += 1
   save_count(@folder, @count)
+  @axis = entry.axis_after(@axis)
   apply(entry, edit @latest, edit @pass)
 
   @log.checkpoint_if_due(put => {
@@ -312,18 +335,22 @@ pub fn Journal.append(edit self, entry: Entry) {
 
 // Gives `put` the records that take the place of a log of `count` entries.
 fn write_checkpoint(axis: Axis, count: Size, latest: Entry, current: Pass?, put: fn([u8])) {
+  proved require latest.is_about_position()
+
   spec kept = if current is some(pass) and not pass.is_finished() { 2 } else { 1 }
   claim put_record.calls.size == 2 + kept
   claim before put_record(record) {
     match put_record.calls.size {
       0 => record == bytes.encode(Entry.configured(axis))
       1 => record == bytes.encode(Entry.dropped(count - kept))
-      2 => record == bytes.encode(latest)
+      2 => record == bytes.encode(if latest.expected() is none { Entry.lost } else { latest })
       else => current is some(pass) and record == bytes.encode(Entry.pass_started(pass))
     }
   }
 
-  var entries: List<Entry> = [latest]
+  // The limits can be set before any homing, and then the latest entry is one that a log may only
+  // have once.
+  var entries: List<Entry> = [if latest is :configured(_) | :dropped(_) { :lost } else { latest }]
   if current is some(pass) and not pass.is_finished() { entries.push(:pass_started(pass)) }
 
   put_record(bytes.encode(Entry.configured(axis)), put)
@@ -340,35 +367,47 @@ type Replay { axis: Axis? = none, latest: Entry = :lost, pass: Pass? = none, cou
 
 // Returns false for a record that this program wouldn't have written here.
 fn Replay.add(edit self, record: [u8]) -> Bool {
-  claim result == (bytes.try_decode<Entry>(record) is some(entry) and entry.is_in_place(old @axis))
+  claim result
+    == (bytes.try_decode<Entry>(record) is some(entry) and entry.is_in_place(old @axis, old @pass))
   claim if result {
     bytes.try_decode<Entry>(record) is some(entry)
-      and @latest == (if entry.is_about_pass() { old @latest } else { entry })
+      and @latest == (if entry.is_about_position() { entry } else { old @latest })
       and entry.turns_pass(old @latest, old @pass, @pass)
-      and @axis == if entry is :configured(axis) { axis } else { old @axis }
+      and @axis
+        == if entry is :configured(axis) {
+          axis
+        } else {
+          (old @axis).map(axis => entry.axis_after(axis))
+        }
   } else {
     self == old self
   }
 
   entry = bytes.try_decode<Entry>(record) else return false
-  if not entry.is_in_place(@axis) { return false }
+  if not entry.is_in_place(@axis, @pass) { return false }
   match entry {
     :configured(axis) => @axis = axis
     :dropped(count) => @count += count
     else => @count += 1
   }
 
+  if @axis is some(axis) { @axis = entry.axis_after(axis) }
   apply(entry, edit @latest, edit @pass)
   true
 }
 
-// Whether a log can have this entry after those that have given it `known`, or no axis yet.
-fn Entry.is_in_place(self, known: Axis?) -> Bool {
-  claim if self is not :pass_started(_) { result == ((self is :configured(_)) == (known is none)) }
+// Whether a log can have this entry after those that have given it `known`, or no axis yet, and
+// the pass `current`.
+fn Entry.is_in_place(self, known: Axis?, current: Pass?) -> Bool {
+  claim if self is not :pass_started(_) | :limits_set(_) {
+    result == ((self is :configured(_)) == (known is none))
+  }
 
   match self {
     :configured(_) => known is none
     :pass_started(pass) => known is some(axis) and pass.fits(axis)
+    :limits_set(limits) =>
+      known is some(axis) and (current?.fits(axis.with_limits(limits)) else true)
     else => known is not none
   }
 }

@@ -352,3 +352,92 @@ test "a power cut at any point in a checkpoint keeps the pass in step with the p
     expect not was_confirmed and reopened.pass == Pass { ..short_pass, reached: 2 }
   }
 }
+
+const narrower = Limits { min: 100, max: 200 }
+
+test "new limits last through restarts and checkpoints, and change nothing else" {
+  has_checkpoints = each(false, true)
+  var journal = create("az", Axis { ..degrees, tolerance: 10 })
+  journal.append(:homed(100))
+  for (min, max) in [(100, 100), (-900, 900), (0, 200), (-1, 201)] {
+    if has_checkpoints { checkpoint_often(edit journal) }
+    journal.append(:limits_set(Limits { min, max }))
+    axis = Axis { counts_per_turn: 360, min, max, tolerance: 10 }
+    expect journal.axis == axis
+    count = journal.count
+    crash(journal)
+
+    journal = open("az")
+    expect journal.axis == axis and journal.latest == :homed(100) and journal.count == count
+  }
+
+  // Three records are just a checkpoint, so no change has an entry of its own any more.
+  checkpoint_often(edit journal)
+  while record_count() > 3 { journal.append(:recovered(7)) }
+  crash(journal)
+  reopened = open("az")
+  expect reopened.axis == Axis { counts_per_turn: 360, min: -1, max: 201, tolerance: 10 }
+}
+
+test "a journal that was never homed can be cut back" {
+  var journal = create("az", degrees)
+  for max in 1..=10 {
+    checkpoint_often(edit journal)
+    journal.append(:limits_set(Limits { min: 0, max }))
+    crash(journal)
+
+    journal = open("az")
+    expect journal.axis.max == max and journal.count == max and journal.latest.expected() is none
+  }
+
+  expect record_count() < 7
+}
+
+test "a checkpoint keeps a pass whose reached bearings are outside new limits" {
+  pass = Pass { positions: [0, 100, 160], reached: 2 }
+  var journal = create("az", degrees)
+  journal.append(:homed(0))
+  journal.append(:pass_started(Pass { ..pass, reached: 0 }))
+  journal.append(:recovered(100))
+  has_checkpoint = each(false, true)
+  if has_checkpoint { checkpoint_often(edit journal) }
+  journal.append(:limits_set(narrower))
+  expect record_count() == if has_checkpoint { 4 } else { 5 }
+  crash(journal)
+
+  reopened = open("az")
+  expect reopened.axis.min == 100 and reopened.pass == pass
+}
+
+test "limits that come before the axis, or cut off a pass, are damage" {
+  cut_off = Entry.pass_started(Pass { positions: [100, 201] })
+  entries: List<Entry> = each(
+    [:limits_set(narrower), :configured(degrees)],
+    [:configured(degrees), :homed(100), cut_off, :limits_set(narrower)],
+    [:configured(degrees), :homed(100), :limits_set(narrower), cut_off],
+  )
+
+  var log = wal.open_blocking("az", log_name, _ => true)
+  for entry in entries { log.append(bytes.encode(entry)) }
+  wal.ended(log)
+  _ = take log
+  expect open("az") fails error.Error { cause: :damaged, .. }
+}
+
+test "a power cut or a disk error at any point in a change leaves one pair of limits" {
+  var journal = due_for_checkpoint()
+  if each(false, true) {
+    Disk.garbles_torn_writes = each(false, true)
+    Disk.power_loss_after = each(0..most_changes)
+  } else {
+    Disk.failing_changes = [each(0..most_changes)]
+  }
+
+  was_confirmed = try_append(edit journal, :limits_set(narrower))
+  Disk.failing_changes = []
+  crash(journal, each(0..4))
+  reopened = open("az")
+  expect reopened.latest == before_checkpoint
+  expect reopened.axis == Axis { ..degrees, min: 100, max: 200 }
+    or not was_confirmed and reopened.axis == degrees
+}
