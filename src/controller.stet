@@ -1,7 +1,7 @@
 // The mount's controller, which is the only code that talks to both the journal and the drive.
 // It keeps no position of its own. Each action works that out from the journal and the encoder.
 import error
-import axis/axis { Axis, Position }
+import axis/axis { Axis, Limits, Position }
 import axis/course
 import axis/pass { Pass, advances, continues }
 import axis/slew { Leg, Way }
@@ -26,6 +26,12 @@ pub type DriveFault =
   | no_answer
   | impossible_reading(Int)
   | missed(leg: Leg, stopped_at: Position)
+
+// The reasons that new limits aren't set.
+pub type BadLimits =
+  | crossed(min: Position, max: Position)
+  | mount_outside(limits: Limits, mount: Position)
+  | pass_outside(limits: Limits, mount: Position)
 
 pub data WrongHome { position: Int, reading: Int }
 pub data NotABearing {}
@@ -230,6 +236,27 @@ fn check_home(axis: Axis, position: Int) {
   if not axis.allows(position) { fail slew.OutsideLimits.target(position) }
   reading = read_encoder(axis)
   if axis.reading_at(position) != reading { fail WrongHome { position, reading } }
+}
+
+// Changes the cable wrap limits. One that's none stays as it is.
+pub fn set_limits(edit journal: Journal, new_min: Position?, new_max: Position?) {
+  min = new_min else journal.axis.min
+  max = new_max else journal.axis.max
+  if min > max { fail BadLimits.crossed(min, max) }
+
+  limits = Limits { min, max }
+  if journal.latest.expected() is not none {
+    position = recover(edit journal)
+    axis = journal.axis.with_limits(limits)
+    if not axis.allows(position) { fail BadLimits.mount_outside(limits, position) }
+
+    // A pass that's accepted has to be able to finish, at the positions first chosen.
+    if journal.pass is some(pass) and not pass.fits(axis) {
+      fail BadLimits.pass_outside(limits, position)
+    }
+  }
+
+  journal.append(:limits_set(limits))
 }
 
 // Slews through each waypoint to `target`. The whole route is checked before any of it is sent.

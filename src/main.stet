@@ -11,7 +11,7 @@ import axis/slew { OutsideLimits, Way }
 import journal/journal { Journal, OpenError }
 import ./bearing_file { BadFile, max_bearings }
 import ./controller {
-  Drive, DriveFault, NeedsHoming, NoPass, NotABearing, PastEndOfPass, WrongHome,
+  BadLimits, Drive, DriveFault, NeedsHoming, NoPass, NotABearing, PastEndOfPass, WrongHome,
 }
 import ./simulator { Mount }
 
@@ -29,6 +29,7 @@ claim never uses Journal.append except [
   controller.recover,
   controller.locate,
   controller.home,
+  controller.set_limits,
   controller.track,
   controller.drop_pass,
 ]
@@ -48,7 +49,7 @@ type Command =
   | plan(file: cli.File)  // show where that pass would run
   | resume(Follow)  // go on with the unfinished pass
   | recover(Recover)  // work out the position from the journal and the encoder
-  | limits  // show the cable wrap limits
+  | limits(NewLimits)  // show or change the cable wrap limits
   | push(counts: Int)  // simulate wind or a hand turning the mount, unknown to the controller
 
 data Init {
@@ -79,6 +80,11 @@ data Recover {
   encoder: Int?,  // simulate this reading in place of the mount's own
 }
 
+data NewLimits {
+  min: Position?,  // set the counterclockwise cable wrap limit
+  max: Position?,  // set the clockwise cable wrap limit
+}
+
 type Distance = Int where it >= 0
 type BearingCount = Int where it >= 1
 
@@ -92,6 +98,7 @@ Move is cli.Cli {
 Point is cli.Cli { way as "--way", crash_after as "--crash-after COUNTS" }
 Follow is cli.Cli { until as "--until N", crash_after as "--crash-after COUNTS" }
 Recover is cli.Cli { encoder as "--encoder READING" }
+NewLimits is cli.Cli { min as "--min A", max as "--max B" }
 
 table Exit     | code: u8 {
   refused      | 1
@@ -131,6 +138,7 @@ fn run(folder: Path, command: Command) fails Failure {
   with Drive = mount_for(command, folder, axis) { perform(edit log, folder, command) } catch e {
     var failure = match e {
       OutsideLimits(outside) => limits_failure(outside, axis)
+      BadLimits(problem) => new_limits_failure(problem)
       WrongHome(wrong) => wrong_home_failure(wrong, axis)
       NotABearing(_) => Failure {
         exit: :wrong_usage,
@@ -168,7 +176,7 @@ fn mount_for(command: Command, folder: Path, axis: Axis) -> Mount {
     :point(_, point) => Mount { folder, axis, crash_after: point.crash_after }
     :track(_, follow) | :resume(follow) => Mount { folder, axis, crash_after: follow.crash_after }
     :recover(recover) => Mount { folder, axis, forced_reading: recover.encoder }
-    :init(_) | :home(_) | :plan(_) | :limits | :push(_) => Mount { folder, axis }
+    :init(_) | :home(_) | :plan(_) | :limits(_) | :push(_) => Mount { folder, axis }
   }
 }
 
@@ -244,7 +252,13 @@ fn perform(edit log: Journal, folder: Path, command: Command) {
       print_pass(log)
       print_position(log.axis, position)
     }
-    :limits => Console.print("limits {log.axis.min} to {log.axis.max}")
+    :limits(given) => {
+      if given.min is not none or given.max is not none {
+        controller.set_limits(edit log, given.min, given.max)
+      }
+
+      Console.print("limits {log.axis.min} to {log.axis.max}")
+    }
     :push(counts) => {
       position = Mount { folder, axis: log.axis }.turn_by(counts) catch e {
         fail DriveFault.failed("{e}")
@@ -306,6 +320,24 @@ fn limits_failure(outside: OutsideLimits, axis: Axis) -> Failure {
   Failure {
     exit: :refused,
     message: "{what} outside the cable wrap limits, {axis.min} to {axis.max}",
+  }
+}
+
+fn new_limits_failure(problem: BadLimits) -> Failure {
+  match problem {
+    :crossed(min, max) => Failure {
+      exit: :wrong_usage,
+      message: "the minimum, {min}, would be above the maximum, {max}",
+    }
+    :mount_outside(limits, mount) => Failure {
+      exit: :refused,
+      message: "the mount is at {mount}, outside the new limits, {limits.min} to {limits.max}",
+    }
+    :pass_outside(limits, mount) => Failure {
+      exit: :refused,
+      message: "the unfinished pass would go outside the new limits, {limits.min} to {limits.max}"
+        + "; finish it with resume, or drop it with move {mount}",
+    }
   }
 }
 
