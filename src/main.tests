@@ -957,13 +957,18 @@ test "with no pass, resume is only refused once it has recovered the position" w
   })
 }
 
-// A station as the ticket for passes describes it. The mount is turned a count at a time.
+// A station as the tickets for passes and limits describe it. The mount is turned a count at a
+// time.
 data Station {
   position: Int = 0,
   is_homed: Bool = true,
+  min: Int = -540,
+  max: Int = 540,
   pass: List<Int> = [],  // empty once it's dropped
   reached: Int = 0,
 }
+
+fn Station.allows(self, position: Int) -> Bool { @min <= position <= @max }
 
 fn Station.has_pass(self) -> Bool { @reached < @pass.size }
 
@@ -974,7 +979,7 @@ fn Station.set_pass(edit self, pass: [Int]) {
 
 // Returns false if the mount needs homing. No step pushes it far enough to lose its turn.
 fn Station.recover(edit self) -> Bool {
-  if @position.abs() > 540 { @is_homed = false }
+  if not @allows(@position) { @is_homed = false }
   if not @is_homed { @set_pass([]) }
   while @has_pass() and @pass[@reached] == @position { @reached += 1 }
   @is_homed
@@ -993,7 +998,7 @@ fn Station.follow(edit self, until: Int?, crash_after: Int?) -> Int {
   0
 }
 
-fn passes_that_fit(bearings: [Int]) -> List<List<Int>> {
+fn Station.passes_that_fit(self, bearings: [Int]) -> List<List<Int>> {
   var fits = List<List<Int>>()
   for turn in -2..=2 {
     var pass: List<Int> = [bearings[0] + 360 * turn]
@@ -1003,7 +1008,7 @@ fn passes_that_fit(bearings: [Int]) -> List<List<Int>> {
       pass.push(next)
     }
 
-    if pass.all(position => position.abs() <= 540) { fits.push(pass) }
+    if pass.all(position => @allows(position)) { fits.push(pass) }
   }
 
   fits
@@ -1021,6 +1026,7 @@ type Order =
   | move(Stop)
   | push_and_recover(is_clockwise: Bool)
   | home
+  | limits(min: Stop?, max: Stop?)
 
 type Orders = List<Order> where it.size <= 10
 
@@ -1029,7 +1035,7 @@ fn Station.obey(edit self, order: Order) -> Int {
   match order {
     :track(bearings, until, crash_after) => {
       if (until else 1) > bearings.size { return 2 }
-      fits = passes_that_fit(bearings.map(bearing => 60 * bearing))
+      fits = @passes_that_fit(bearings.map(bearing => 60 * bearing))
       best = fits.min_by(fit => ((fit[0] - @position).abs(), -fit[0])) else return 1
       if not @recover() { return 3 }
       @set_pass(best)
@@ -1043,7 +1049,7 @@ fn Station.obey(edit self, order: Order) -> Int {
       return @follow(until, crash_after.map(sixths => 60 * sixths))
     }
     :move(stop) => {
-      if stop.abs() > 9 { return 1 }
+      if not @allows(60 * stop) { return 1 }
       if not @recover() { return 3 }
       @set_pass([])
       @position = 60 * stop
@@ -1054,8 +1060,22 @@ fn Station.obey(edit self, order: Order) -> Int {
     }
     :home => {
       @set_pass([])
-      @is_homed = @position.abs() <= 540
+      @is_homed = @allows(@position)
       if not @is_homed { return 1 }
+    }
+    :limits(none, none) => {}
+    :limits(min, max) => {
+      low = min.map(stop => 60 * stop) else @min
+      high = max.map(stop => 60 * stop) else @max
+      if low > high { return 2 }
+      if @is_homed {
+        if not @recover() { return 3 }
+        ahead = [@position] + @pass[@reached..]
+        if ahead.any(position => position < low or position > high) { return 1 }
+      }
+
+      @min = low
+      @max = high
     }
   }
 
@@ -1080,28 +1100,44 @@ fn run_order(order: Order) -> CommandResult {
       run_command("az recover")
     }
     :home => run_command("az home {true_position()}")
+    :limits(min, max) => run_command(
+      "az limits"
+        + (min.map(stop => " --min {60 * stop}") else "")
+        + (max.map(stop => " --max {60 * stop}") else "")
+    )
   }
 }
 
-test "passes match a simple model" (orders: Orders) with scenarios {
-  with_mount(() => {
-    var model = Station {}
-    for order in orders + [:resume(none, none)] {
-      answer = run_order(order)
-      expect answer.exit_code == model.obey(order) and true_position() == model.position
+fn expect_as_model(orders: [Order]) {
+  var model = Station {}
+  for order in orders + [:resume(none, none), :limits(none, none)] {
+    answer = run_order(order)
+    expect answer.exit_code == model.obey(order) and true_position() == model.position
 
-      if answer.exit_code != 0 {
-        expect answer.stdout == ""
-      } else if model.has_pass() or order is :track(_, _, _) | :resume(_, _) {
-        ends = "from {model.pass[0]} to {model.pass[model.pass.size - 1]}"
-        expect answer.stdout.contains(
-          "pass {ends}, {model.reached} of {model.pass.size} bearings reached\nposition {model.position} ("
-        )
-      } else {
-        expect not answer.stdout.contains("pass")
-      }
+    if answer.exit_code != 0 {
+      expect answer.stdout == ""
+    } else if order is :limits(_, _) {
+      expect answer.stdout == "limits {model.min} to {model.max}\n"
+    } else if model.has_pass() or order is :track(_, _, _) | :resume(_, _) {
+      ends = "from {model.pass[0]} to {model.pass[model.pass.size - 1]}"
+      expect answer.stdout.contains(
+        "pass {ends}, {model.reached} of {model.pass.size} bearings reached\nposition {model.position} ("
+      )
+    } else {
+      expect not answer.stdout.contains("pass")
     }
-  })
+  }
+}
+
+test "passes and limits match a simple model" (orders: Orders) with scenarios {
+  with_mount(() => expect_as_model(orders))
+}
+
+// The pass is from -60 to 120. Some crashes leave it on a bearing that isn't yet counted.
+test "a change of limits anywhere in a pass matches the model" with scenarios {
+  crash_after = each(0..5)
+  (min, max): (Stop?, Stop?) = each((-1, 2), (0, none), (1, none), (2, 2), (none, 1), (none, 0))
+  with_mount(() => expect_as_model([:track([5, 1, 2], none, crash_after), :limits(min, max)]))
 }
 
 // The mount goes out and back, so only the journal can tell how much of this pass is left.
