@@ -1357,3 +1357,81 @@ test "a pass goes on under limits that only leave out what it has reached" with 
     )
   })
 }
+
+// Expects the new limits after a power cut, or the old ones if `change` wasn't printed.
+fn expect_one_pair(change: CommandResult, new_limits: Str) {
+  power_loss()
+  shown = run_command("az limits")
+  expect shown.exit_code == 0
+  if change.stdout != "" {
+    expect change.stdout == "limits {new_limits}\n" and shown.stdout == change.stdout
+  } else {
+    expect change.exit_code != 0
+    expect shown.stdout == "limits {new_limits}\n" or shown.stdout == "limits -540 to 540\n"
+  }
+}
+
+test "whatever fails, a change leaves one pair of limits, and needs no homing" with scenarios {
+  with_journal(each(false, true), () => {
+    change = simulate(() => run_command("az limits --min -10 --max 600"))
+    expect_one_pair(change, "-10 to 600")
+    expect true_position() == 0 and recovers_true_position()
+  })
+}
+
+test "whatever fails, a change before homing leaves one pair of limits" with scenarios {
+  scenarios.run(main, autostart: false, () => {
+    expect run_command(init).exit_code == 0
+    change = simulate(() => run_command("az limits --min 600 --max 700"))
+    expect_one_pair(change, "600 to 700")
+    expect run_command("az recover").exit_code == 3
+  })
+}
+
+test "whatever fails in a change, a pass that crashed can be finished" with scenarios {
+  with_tolerance(0, () => {
+    write_bearings("pass", out_and_back)
+    expect run_command("az track pass --crash-after 30").exit_code == 5
+    change = simulate(() => run_command("az limits --min 20 --max 50"))
+    expect_one_pair(change, "20 to 50")
+    expect true_position() == 30 and progress() == 1
+    expect_rest_of_pass(1)
+  })
+}
+
+test "a change that the disk refuses is the journal's failure" with scenarios {
+  with_mount(() => {
+    scenarios.set_disk_fault(:full)
+    failure = run_command("az limits --max 10")
+    expect failure.exit_code == 4 and failure.stdout == ""
+    expect failure.stderr.contains("axis: the journal failed: ")
+
+    scenarios.set_disk_fault(:ok)
+    expect run_command("az limits") == printed("limits -540 to 540")
+  })
+}
+
+test "losing the log's end doesn't bring back the old limits" with scenarios {
+  size = each(1, 10, 20, 40, 100)
+  has_checkpoint = each(false, true)
+  with_journal(has_checkpoint, () => {
+    expect run_command("az limits --max 10").exit_code == 0
+    lose_end_of_log(size, each(none, 0))
+
+    // The log has its 17-byte mark after an entry that's appended, but not after a checkpoint.
+    is_intact = size < 17 and not has_checkpoint
+    (exit_code, why) = if is_intact { (1, "-540 to 10") } else { (4, "journal is damaged") }
+    refusal = run_command("az move 11")
+    expect refusal.exit_code == exit_code and refusal.stderr.contains(why)
+  })
+}
+
+test "a change of limits and another command at once act as if one ran after the other"
+    with scenarios {
+  second = each("az limits --min -50", "az limits --min 60", "az move 100", "az limits")
+  with_mount(() => {
+    reads: List<Text> = ["az limits", "az push 0"]
+    check_concurrent("az limits --max 50", second, reads: reads, busy: ["another"])
+    expect recovers_true_position()
+  })
+}
