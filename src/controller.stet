@@ -240,6 +240,66 @@ fn check_home(axis: Axis, position: Int) {
 
 // Changes the cable wrap limits. One that's none stays as it is.
 pub fn set_limits(edit journal: Journal, new_min: Position?, new_max: Position?) {
+  spec low = new_min else (old journal).axis.min
+  spec high = new_max else (old journal).axis.max
+  spec was_known = (old journal).latest.expected() is not none
+
+  claim never uses Drive.send
+
+  // Both limits go in one entry, and a change only succeeds once the journal has that.
+  claim before Journal.append(_, entry) {
+    if entry is :limits_set(limits) {
+      limits.min == low and limits.max == high
+    } else {
+      entry is :completed(_) | :recovered(_) | :lost
+    }
+  }
+
+  claim if succeeds {
+    last Journal.append(_, entry) returned _
+      and entry is :limits_set(_)
+      and journal.axis.min == low
+      and journal.axis.max == high
+  } else {
+    journal.axis == old journal.axis
+  }
+
+  // A refusal or a failed recovery doesn't get as far as that entry.
+  claim if fails BadLimits or recover failed _ {
+    fails
+      and every Journal.append(_, entry) returned _ { entry is not :limits_set(_) }
+      and every Journal.append(_, entry) failed _ { entry is not :limits_set(_) }
+  }
+
+  claim if low > high {
+    fails BadLimits.crossed(_, _) and Journal.append never called
+  }
+
+  claim if low > high or not was_known { Drive.read_encoder never called }
+  claim before recover(log) { log.axis == (old journal).axis }
+
+  // A mount that was homed stays so, inside the limits, and one that wasn't still needs homing.
+  claim if succeeds and was_known {
+    last recover returned found and journal.latest.covers(journal.axis, found)
+  }
+
+  claim if not was_known { journal.latest == old journal.latest }
+
+  // No pass is given up, or left with a bearing that it can't go to.
+  claim continues(old journal.pass, journal.pass) or fails and journal.latest is :lost
+  claim if journal.pass is some(pass) {
+    every i in pass.reached..pass.positions.size { journal.axis.allows(pass.positions[i]) }
+  }
+
+  // It refuses no limits that have room for the mount and the rest of its pass.
+  claim if fails and low <= high {
+    Journal.append failed _
+      or recover failed _
+      or last recover returned found and not low <= found <= high
+      or journal.pass is some(pass)
+        and any i in pass.reached..pass.positions.size { not low <= pass.positions[i] <= high }
+  }
+
   min = new_min else journal.axis.min
   max = new_max else journal.axis.max
   if min > max { fail BadLimits.crossed(min, max) }
@@ -507,6 +567,8 @@ pub fn track(edit journal: Journal, bearings: [Int], until: Int?) -> Position {
   claim before Journal.append(_, entry) {
     if entry is :pass_started(pass) {
       last plan returned chosen and pass.positions == chosen.1 and pass.reached == 0
+    } else {
+      entry is not :limits_set(_)
     }
   }
 

@@ -209,6 +209,19 @@ fn perform(edit log: Journal, folder: Path, command: Command) {
       or command is :resume(_) and (old log).has_unfinished_pass()
   }
 
+  // The limits only change at an operator's word, and showing them journals nothing.
+  claim before controller.set_limits(_, min, max) {
+    command is :limits(given) and given.min == min and given.max == max
+  }
+
+  claim before Journal.append(_, entry) { entry is not :limits_set(_) or command is :limits(_) }
+  claim before Journal.append { command is not :limits(NewLimits { min: none, max: none }) }
+
+  claim if succeeds and command is :limits(given) {
+    log.axis.min == (given.min else old log.axis.min)
+      and log.axis.max == (given.max else old log.axis.max)
+  }
+
   // Once an operator has given a position, the old one is gone, unless the disk refuses to say so.
   claim if command is :home(given) {
     if succeeds {

@@ -22,6 +22,9 @@ pub data Axis {
 pub data Limits { min: Position, max: Position } where min <= max
 
 pub fn Axis.with_limits(self, limits: Limits) -> Axis {
+  claim result.min == limits.min and result.max == limits.max
+  claim result.counts_per_turn == @counts_per_turn and result.tolerance == @tolerance
+
   Axis { ..self, min: limits.min, max: limits.max }
 }
 

@@ -36,6 +36,13 @@ pub fn Entry.is_about_position(self) -> Bool {
 
 // Returns what this entry makes of `axis`.
 pub fn Entry.axis_after(self, axis: Axis) -> Axis {
+  claim result.counts_per_turn == axis.counts_per_turn and result.tolerance == axis.tolerance
+  claim if self is :limits_set(limits) {
+    result.min == limits.min and result.max == limits.max
+  } else {
+    result == axis
+  }
+
   if self is :limits_set(limits) { axis.with_limits(limits) } else { axis }
 }
 
@@ -335,15 +342,14 @@ pub fn Journal.append(edit self, entry: Entry) {
 
 // Gives `put` the records that take the place of a log of `count` entries.
 fn write_checkpoint(axis: Axis, count: Size, latest: Entry, current: Pass?, put: fn([u8])) {
-  proved require latest.is_about_position()
-
   spec kept = if current is some(pass) and not pass.is_finished() { 2 } else { 1 }
+  spec is_header = latest is :configured(_) | :dropped(_)
   claim put_record.calls.size == 2 + kept
   claim before put_record(record) {
     match put_record.calls.size {
       0 => record == bytes.encode(Entry.configured(axis))
       1 => record == bytes.encode(Entry.dropped(count - kept))
-      2 => record == bytes.encode(if latest.expected() is none { Entry.lost } else { latest })
+      2 => record == bytes.encode(if is_header { Entry.lost } else { latest })
       else => current is some(pass) and record == bytes.encode(Entry.pass_started(pass))
     }
   }
