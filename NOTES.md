@@ -79,7 +79,7 @@
 - A minimum above the maximum is reported ahead of the recovery. Giving the limits that are already
   in force is a change like any other, so it recovers the position.
 - A change of limits doesn't alter what `recover` says the journal ends with, but its recovery may.
-- A command that finds another one running fails, and doesn't wait. That includes showing the limits.
+- A command that finds another one running fails, and doesn't wait, even to show the limits.
 - A damaged journal stops every command until its files are moved aside and `init` is run again.
   That includes a log with fewer entries than DIR/journal.count says. A journal that has no such
   file is trusted, and gets one with its next entry.

@@ -31,7 +31,7 @@ and clockwise is positive. With 360 counts to a turn, they're degrees:
 
 | Command | What it does |
 |-|-|
-| `axis DIR init --counts-per-turn N --min A --max B [--tolerance COUNTS]` | Starts a journal in DIR. A and B are the cable wrap limits. They and the tolerance are kept for the journal's life |
+| `axis DIR init --counts-per-turn N --min A --max B [--tolerance COUNTS]` | Starts a journal in DIR. A and B are the cable wrap limits. N and the tolerance are kept for the journal's life |
 | `axis DIR home POSITION` | Says where the mount really is. The encoder has to agree |
 | `axis DIR move TARGET [--via POSITION]...` | Slews to an unwrapped position, through any waypoints |
 | `axis DIR point BEARING [--way shortest\|cw\|ccw]` | Slews to an angle within one turn |
@@ -39,6 +39,7 @@ and clockwise is positive. With 360 counts to a turn, they're degrees:
 | `axis DIR resume [--until N]` | Goes on with the unfinished pass |
 | `axis DIR plan FILE` | Shows where `track` would run that pass, and starts and moves nothing |
 | `axis DIR recover [--encoder READING]` | Shows the recovered position, and any unfinished pass. `--encoder` tries a simulated reading: the position isn't kept, but a disagreement is |
+| `axis DIR limits [--min A] [--max B]` | Shows the cable wrap limits, after setting any that are given |
 | `axis DIR push COUNTS` | Turns the simulated mount without the controller knowing |
 
 `move`, `point`, `track`, `resume` and `plan` recover the position first. All but `plan` take
@@ -101,6 +102,29 @@ nowhere to go, by a disagreement, and by any `home` that isn't wrong usage.
 
 A build from before there were passes takes a journal that has held one for a damaged journal.
 
+## Changing the limits
+
+With no option, `limits` only shows them, and doesn't read the encoder. A limit that's left out
+stays as it is. Here the mount is at 260:
+
+    $ axis az limits
+    limits -540 to 540
+    $ axis az limits --max 200
+    axis: the mount is at 260, outside the new limits, -540 to 200
+    $ axis az limits --min -90 --max 260
+    limits -90 to 260
+
+A change recovers the position first, under the old limits, and needs no homing afterward. If the
+position isn't known, the limits are just set, and the mount still needs homing. A minimum above the
+maximum is wrong usage. If a change is killed, or the journal fails, either pair of limits may be in
+force, so run `limits` to see which.
+
+**A change is refused if an unfinished pass still has a bearing to reach outside the new limits.**
+Finish the pass, or drop it with a `move` to where the mount stands, and then try again. Any other
+change keeps the pass.
+
+A build from before there was `limits` takes a journal that holds a change for a damaged journal.
+
 ## What's proved
 
 The proofs cover the controller, from the `Drive` port on one side to the log library on the other.
@@ -154,12 +178,24 @@ section above says how far that is.
 - `plan`, `resume`, a recovery, and a command that's refused for the limits keep the pass, unless
   they lose the position, as `home` and a disagreement do.
 
+**Changing the limits**
+- `limits` sends nothing to the drive, and with no option it journals nothing. No other command
+  changes the limits, and none changes the counts per turn or the tolerance.
+- A change only succeeds once the log has confirmed one entry with both limits, each as it was given
+  or as it stood. A refusal or a failed recovery writes no such entry.
+- If the position was known, it's recovered under the old limits, and after a change it's still
+  known, and inside the new ones. If it wasn't, the encoder isn't read, and it stays unknown.
+- A change keeps any pass, unless its recovery loses the position, and the bearings that remain are
+  inside the new limits.
+- Limits that have room for the mount and the rest of its pass are never refused. The change only
+  fails if the recovery or the disk does.
+
 **The journal**
-- Every entry reads back as it was written. A checkpoint is given the axis, the latest entry about
-  the position, and any unfinished pass with its progress.
+- Every entry reads back as it was written. A checkpoint is given the axis with the limits in force,
+  the latest entry about the position, and any unfinished pass with its progress.
 - Opening the journal gives the axis and the last entry about the position that the log library
   replays, and fails rather than pass over one that can't be read. Replaying an entry does to a pass
-  what appending it did.
+  and to the limits what appending it did.
 - Each entry is counted once the log has it, and a log that has fewer entries than were counted
   isn't opened. Keeping the count in its file, and counting the log's entries, are only tested.
 
@@ -171,6 +207,9 @@ section above says how far that is.
 - That a log whose end is cut off or overwritten never gives a wrong position.
 - That a pass is the same after a restart. It's tested with kills, power cuts, a failing disk and
   checkpoints, and so is that losing the log's end doesn't bring back one that's over.
+- That a restart finds the limits that were printed, or one whole pair if the change was cut short.
+  It's tested with kills, power cuts, a failing disk, checkpoints and a log that has lost its end.
+- That showing the limits doesn't read the encoder.
 - Reading a file of bearings.
 - That journals from before there were tolerances open with none.
 - The command line, its output and exit codes, the simulated mount, and two commands at once.
@@ -179,8 +218,8 @@ section above says how far that is.
 ## What's checked as it runs
 
 - Each reading of the encoder is within one turn, and each leg ended where it was sent.
-- Each record that's replayed is an entry, the axis comes first and only once, and a pass is inside
-  the limits.
+- Each record that's replayed is an entry, the axis comes first and only once, and the bearings that
+  a pass has left are inside the limits.
 
 A disagreement that never reached the disk is forgotten at the next start. If the encoder has come
 back into agreement by then, the mount moves without homing.
