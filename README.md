@@ -57,11 +57,12 @@ eighths of a turn is enough if a crash left a leg open.
 **Home the mount if it may have been turned by hand, or if DIR was restored from a backup.** No
 reading can show a mount that was turned by nearly a whole number of turns. "Nearly" is to within
 the tolerance, plus the length of any open leg, which is at most a quarter turn. In the example,
-that's a push of 350 degrees, or as little as 260 with a leg open.
+that's a push of 350 degrees, or as little as 260 with a leg open. A backup also brings back its
+own limits and pass, so check the limits with `limits`.
 
-If `home` is refused, even for a typo, or the encoder fails during it, the mount needs homing until
-a `home` succeeds. If it's killed, or can't open or write the journal, the old position may still be
-in force, so run it again before you move the mount.
+If `home` is refused (exit 1), or the encoder fails during it, the mount needs homing until a `home`
+succeeds. If it's wrong usage, as `home 360.0` is, or it's killed, or can't open or write the
+journal, the old position may still be in force, so run it again before you move the mount.
 
 **A real drive must ensure that it's standing still when the controller starts,** as the simulated
 one always is. If it went on with its leg after a crash, the next leg would start from a stale
@@ -127,10 +128,15 @@ A build from before there was `limits` takes a journal that holds a change for a
 
 ## What's proved
 
-The proofs cover the controller, from the `Drive` port on one side to the log library on the other.
-They're about where the controller believes the mount is. That can be a whole turn out, and a move
-can then pass a cable limit, if the encoder misreads or something else turns the mount too far. The
-section above says how far that is.
+The proofs cover the controller, but not the drive or the log library that stores the journal's
+entries. Two gaps apply to every rule below:
+
+- **They're about where the controller believes the mount is.** That can be a whole turn out, and a
+  move can then pass a cable limit. It happens if `home` is given the wrong turn, which the encoder
+  can't check, if the encoder misreads, or if something else turns the mount too far.
+  [Running it](#running-it) says how far that is.
+- **They cover one command at a time.** That the next command finds what this one journaled, after a
+  crash or not, is only tested.
 
 **Sending**
 - A leg is only sent to the drive just after the log has confirmed that leg's entry.
@@ -140,22 +146,22 @@ section above says how far that is.
   failed or ended in the wrong place.
 - `point` goes to where the mount first faces the bearing, and every leg turns the way that was
   asked for.
-- An allowed move or bearing is never refused. It only fails if the mount needs homing, the disk or
-  the drive fails, or a leg ends in the wrong place.
+- Once the journal is open, an allowed move or bearing only fails if the mount needs homing, the
+  disk, the drive or the encoder fails, or a leg ends in the wrong place.
 
 **Recovering**
 - A recovered position has the encoder's remainder, is inside the limits, and is within half a turn
-  of what the journal expects.
-- With a tolerance, it's also at most that far from the journal's position or its open leg. It's the
-  true position if the encoder reads truly, and the mount is nearer to those than a whole turn, less
-  the tolerance and the open leg's length.
+  of the journal's position, or of the middle of its open leg (one started and not completed).
+- With a tolerance, it's also within that tolerance of the journal's position or its open leg. It's
+  then the true position, unless the encoder misreads or something has turned the mount too far: by
+  at least a whole turn, less the tolerance and the open leg's length.
 - If the mount is anywhere on the leg that the journal has open, or is standing where the journal
   has it, and the encoder reads truly, recovery finds its true position. It never asks for homing
   then, whatever the tolerance, and only a failing disk can stop it. That's still so after a crash
   in the recovery itself.
-- A reading that fits no allowed position, or two, or one beyond the tolerance, is always a
-  disagreement, and no other is. It's journaled unless the disk refuses that entry, and then the
-  failure says so.
+- A reading is a disagreement just when it fits no allowed position within half a turn, or two, or
+  one beyond the tolerance. The position is then journaled as unknown, unless the disk refuses that
+  entry, and then the failure says so.
 - A position that comes from `recover --encoder` is never journaled.
 - While the journal says that the position is unknown, recovery fails and nothing is sent. Only the
   `home` command ends that, with the position that the operator gave, and only if the encoder and
@@ -165,18 +171,19 @@ section above says how far that is.
 
 **Passes**
 - The positions that `plan` and `track` choose face the bearings, are inside the limits, and are
-  each the short way from the one before. No other such positions start nearer the mount, or as near
-  and clockwise. If there are any, the pass isn't refused for the limits.
-- `track` journals those positions before it moves the mount. Nothing else starts a pass.
+  each the short way from the one before.
+- A pass that fits on some turn is never refused for the limits. It starts on the nearest turn that
+  it fits on, or the clockwise one of two as near.
+- `track` journals the pass's positions before it moves the mount. Nothing else starts a pass.
 - Each slew of `track` or `resume` goes straight to the first bearing that isn't reached, at the
   position in the journal. They pass over none, start no slew once `--until` is met, and only stop
   short if a slew fails.
 - A bearing is counted just when a recovery finds the mount on it, with all earlier ones reached.
-- `resume` sends nothing unless the journal had an unfinished pass. There's none once a `move` or a
-  `point` has begun to slew or has succeeded, while the position is unknown, or after a `home`,
-  unless the disk refused its entry.
-- `plan`, `resume`, a recovery, and a command that's refused for the limits keep the pass, unless
-  they lose the position, as `home` and a disagreement do.
+- `resume` sends nothing unless the journal had an unfinished pass.
+- No unfinished pass is left once a `move` or a `point` starts to slew, or succeeds. Losing the
+  position drops the pass too, and so does `home`, unless the disk refuses its entry.
+- As long as the position stays known, the pass is kept by `plan`, `resume`, a recovery, and a
+  `move`, `point` or `track` that's refused for the limits.
 
 **Changing the limits**
 - `limits` sends nothing to the drive, and with no option it journals nothing. No other command
@@ -185,26 +192,29 @@ section above says how far that is.
   or as it stood. A refusal or a failed recovery writes no such entry.
 - If the position was known, it's recovered under the old limits, and after a change it's still
   known, and inside the new ones. If it wasn't, the encoder isn't read, and it stays unknown.
-- A change keeps any pass, unless its recovery loses the position, and the bearings that remain are
-  inside the new limits.
+- A change keeps any pass, unless its recovery loses the position. It only succeeds if the bearings
+  that remain are inside the new limits.
 - Limits that have room for the mount and the rest of its pass are never refused. The change only
   fails if the recovery or the disk does.
 
 **The journal**
-- Every entry reads back as it was written. A checkpoint is given the axis with the limits in force,
-  the latest entry about the position, and any unfinished pass with its progress.
-- Opening the journal gives the axis and the last entry about the position that the log library
-  replays, and fails rather than pass over one that can't be read. Replaying an entry does to a pass
-  and to the limits what appending it did.
+- Every entry decodes to what was written. When the journal is cut back (a checkpoint), the log is
+  given the settings and limits in force, the latest entry about the position, and any unfinished
+  pass with its progress.
+- When the journal is opened, each entry that the log gives back does to the position, the pass and
+  the limits what it did when it was written. Opening fails rather than skip one that can't be read.
 - Each entry is counted once the log has it, and a log that has fewer entries than were counted
-  isn't opened. Keeping the count in its file, and counting the log's entries, are only tested.
+  isn't opened. Keeping the count in DIR/journal.count, and counting the log's entries, are only
+  tested. **If that file is missing, the log is trusted,** even one that has lost its end. Losing an
+  entry that a crash or a disk failure left uncounted goes unnoticed too.
 
 ## What's only tested
 
 - That the log library syncs an entry before it confirms it, and replays what it confirmed. This
   joins one run's proofs to the next's. It's tested with kills, power cuts, a failing disk and
   damaged bytes, in slews, recoveries and checkpoints, with a leg open and with the position lost.
-- That a log whose end is cut off or overwritten never gives a wrong position.
+- That a log whose end is cut off or overwritten never gives a wrong position, if its count is there
+  and up to date.
 - That a pass is the same after a restart. It's tested with kills, power cuts, a failing disk and
   checkpoints, and so is that losing the log's end doesn't bring back one that's over.
 - That a restart finds the limits that were printed, or one whole pair if the change was cut short.
