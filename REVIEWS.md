@@ -57,3 +57,86 @@ whole turn past its cable limit. The first two weren't in README.md or NOTES.md.
 9. **Limits can't be narrowed across an unfinished pass,** which is NOTES.md's open question. With a
    pass to 260 waiting at 140, `limits --max 200` is refused, and says why. If nobody reads that, a
    scheduled `resume` still goes to 260.
+
+## 2027-01-07, at 03f718b
+
+**One bug,** which is rare: it takes a disk that fails in two commands in a row, and then a power
+cut.
+
+### What I tried, where the review above didn't
+
+- Power cuts. I traced 22,500 runs of the built program, in series of ten, with up to three kills or
+  disk errors in each run. From the traces I rebuilt 93,000 disks that a cut could have left, with
+  unsynced writes lost or torn. All opened, with no wrong position or limits. The bug took faults
+  that I chose by hand.
+- Journals written by five earlier builds, with an open leg or a checkpoint, and with a lost
+  position or a pass from the later ones. All opened and took new limits.
+- Each log missing or empty, an empty count, the two logs swapped or copied over each other,
+  `init` on a log damaged at every byte, and backups taken during a slew.
+- The longest pass, with one `resume` for each bearing and drift in between, and 21,000 more
+  commands, many of them crashes. DIR stayed under 250 KB, and no step took over 20 ms.
+- SIGTERM, SIGINT, SIGHUP and SIGSTOP in a slew, closed and full outputs, repeated options, and the
+  program piped into itself.
+
+Each case below starts with `init --counts-per-turn 360 --min -540 --max 540 --tolerance 10` and
+`home 0`.
+
+### Bug: a `home` is refused though the disk hasn't recorded it, and the mount later moves
+
+After `move 400` and `push 360`, the mount is at 760. The operator tries to home it on a full disk,
+and then tries again, as README.md advises:
+
+    cp az/journal.0 before
+    strace -o /dev/null -e inject=fdatasync:error=ENOSPC -e inject=ftruncate:error=ENOSPC:when=3+ \
+      axis az home 760      # exit 4, "it may or may not have been saved", which is right
+    strace -o /dev/null -e inject=pwrite64:error=ENOSPC \
+      axis az home 760      # exit 1, "the mount now needs homing"
+    cp before az/journal.0  # stands for a power cut, which loses the entry whose sync failed
+    axis az move 540
+
+**The right answer:** either the second `home` is exit 4, or the `move` is exit 3. NOTES.md's rule 6
+says that after a `home` that's refused, nothing moves until a `home` succeeds. Its ticket (1742a9d)
+adds: "If the disk won't record this, that's a journal failure, with exit 4."
+
+**What it did:** the second `home` was exit 1, though it had logged that nothing could be written.
+The `move` then printed `position 540` with exit 0, and drove the mount to 900, a whole turn past
+its limit.
+
+The same faults mislead `limits`. Run `limits --max 200` in place of the first `home`, and `limits`
+in place of the second, as README.md advises. It prints `limits -540 to 200`, with exit 0. After the
+power cut, `move 540` succeeds.
+
+The power cut is simulated. A disk that saves a block again when the file is truncated only loses
+the entry if it crosses a 4 KB boundary. Stet's `FakeDisk` is one of those, and in a test of the
+controller on it, the mount went to 900 for 2 of 900 lengths of the log.
+
+### More gaps that could hurt a user
+
+10. **A pass may wait exactly on a limit, where one count of drift ends it.** `move 480`, then
+    `track --until 1` on 180, 170 and 160 waits at 540, though the pass also fits from 180. After
+    `push 1`, well within the tolerance, `resume` is exit 3 and the pass is gone. `home 541` is
+    refused, but `home 181` is accepted, and ends at 900. Should a pass keep the tolerance's
+    distance from the limits when it can?
+11. **After a `track` that the journal fails, `resume` may follow either pass.** With one pass
+    waiting, a second `track` is exit 4. If the log's sync failed, `resume` follows the old pass,
+    and if journal.count couldn't be saved, the new one. Should the message say to run `recover`?
+12. **A slow FILE locks out the operator.** While `track /dev/stdin` waits for its input,
+    `limits --max 200` is exit 4. The pass then arrives, and runs to 260. For the same reason,
+    `recover` piped into `plan` failed 99 times in 100. Should FILE be read before the journal is
+    opened?
+13. **A FILE that's cut short is followed.** If 140, 170, 200 is cut after the 2, the mount goes
+    from 170 back to 2, with exit 0. Should the last line need its line end?
+14. **A change that can't be printed is still made.** `limits --max 400 > /dev/full` and
+    `move 300 > /dev/full` take effect, and exit with 101, which README.md doesn't list.
+15. **An option that's given twice isn't refused.** `limits --min -200 --min 0`, with the second
+    meant for `--max`, succeeds and prints `limits 0 to 540`. `move 500` is then allowed.
+16. **`init` doesn't always stop at a journal that's lost or damaged.** After `limits --max 200`,
+    empty both logs, or cut journal.0 to 20 bytes. `limits` calls that damaged, but `init` succeeds
+    with nothing moved aside, though NOTES.md says that damage stops every command. If both logs are
+    deleted, the message is "no journal here; run init", though journal.count shows that there was
+    one. The mount needs homing, but a start-up script that runs `init` widens the limits again.
+17. **An earlier build calls a sound journal damaged, and says to replace it.** README.md warns of
+    this for passes and changes of limits. A build from before tolerances does it even to a journal
+    with no tolerance. The files are unharmed, but following that advice loses its limits.
+18. **The limits can't be shown on a read-only disk.** If the log can't be truncated, plain `limits`
+    is exit 4. So they can't be read off a failed disk for the next `init`.
