@@ -2,10 +2,11 @@
 import bytes
 import sim
 import system { FakeDisk }
+import axis/pass { Pass }
 import server/wal
 import server/scenarios {
-  CommandResult, check_concurrent, power_loss, read_file, read_file_bytes, remove_file, run_command,
-  write_file,
+  CommandResult, check_concurrent, main_host, power_loss, read_file, read_file_bytes, remove_file,
+  run_command, write_file,
 }
 
 const init = "az init --counts-per-turn 360 --min -540 --max 540"
@@ -325,24 +326,38 @@ test "whatever fails during a recovery, the next one finds the true position" wi
   })
 }
 
-// Returns the two files of a log that has the mount at 0, and is so long that the next entry brings
-// on a checkpoint.
-fn full_log() -> List<u8> {
+// Returns the two files of a log that has these entries after its axis.
+fn log_of(entries: [journal.Entry]) -> List<u8> {
   with Fs, Disk, FileInfo, FileControl = FakeDisk.new() {
     var log = wal.open_blocking("az", "journal", _ => true)
     axis = Axis { counts_per_turn: 360, min: -540, max: 540 }
     log.append(bytes.encode(journal.Entry.configured(axis)))
-    log.append(bytes.encode(journal.Entry.homed(0)))
-    for _ in 0..5_000 { log.append(bytes.encode(journal.Entry.recovered(0))) }
+    for entry in entries { log.append(bytes.encode(entry)) }
     bytes.encode((io.read("az/journal.0"), io.read("az/journal.1")))
   }
 }
 
-fn with_full_journal(scene: fn()) {
-  saved = sim.cached("full log", () => full_log() catch e { panic("{e}") })
+// Runs a scene with a journal of these entries, whose log is cached under `name`.
+fn with_entries(name: Str, entries: [journal.Entry], scene: fn()) {
+  saved = sim.cached(name, () => log_of(entries) catch e { panic("{e}") })
   (first, second) = bytes.try_decode<(List<u8>, List<u8>)>(saved) else panic("it was just encoded")
-  files = [("az/journal.0", first[..]), ("az/journal.1", second[..])]
-  scenarios.run(main, autostart: false, files: files, () => {
+  count = "{entries.size}\n"
+  files = [
+    ("az/journal.0", first[..]),
+    ("az/journal.1", second[..]),
+    ("az/journal.count", count.bytes),
+  ]
+
+  scenarios.run(main, autostart: false, files: files, scene)
+}
+
+fn homed_and_recovered(times: Size) -> List<journal.Entry> {
+  [journal.Entry.homed(0)] + List.filled(times, journal.Entry.recovered(0))
+}
+
+// The mount is at 0, and the log is so long that the next entry brings on a checkpoint.
+fn with_full_journal(scene: fn()) {
+  with_entries("full log", homed_and_recovered(5_000), () => {
     expect recovers_true_position() and not is_journal_small()
     scene()
   })
@@ -1433,5 +1448,74 @@ test "a change of limits and another command at once act as if one ran after the
     reads: List<Text> = ["az limits", "az push 0"]
     check_concurrent("az limits --max 50", second, reads: reads, busy: ["another"])
     expect recovers_true_position()
+  })
+}
+
+// The mount is at 0, in a pass that goes on to 100. The log is of just the length that its next
+// entry reaches a new block of the disk. If that entry's sync fails, it still reads back, but a
+// power cut loses it.
+fn with_log_at_end_of_block(scene: fn()) {
+  pass = Pass { positions: [0] + List.filled(16, 1) + [100] }
+  with_entries("end of block", homed_and_recovered(184) + [:pass_started(pass)], scene)
+}
+
+// Runs a command on a disk that lets `changes` changes through, and then fails `failures` in a row.
+fn run_on_failing_disk(command: Str, changes: Int, failures: Int) -> CommandResult {
+  main_host().edit_disk(disk => {
+    disk.failing_changes = [changes] + List.filled(failures - 1, 0)
+  })
+
+  answer = run_command("az {command}")
+  main_host().edit_disk(disk => { disk.failing_changes = [] })
+  answer
+}
+
+fn run_on_full_disk(command: Str) -> CommandResult {
+  scenarios.set_disk_fault(:full)
+  answer = run_command("az {command}")
+  scenarios.set_disk_fault(:ok)
+  answer
+}
+
+// Runs a command whose entry can be neither synced nor removed.
+fn leave_unsynced_entry(command: Str) {
+  expect run_on_failing_disk(command, changes: 7, failures: 9).exit_code == 4
+  expect main_host().edit_disk(disk => disk.has_lost_writes())
+}
+
+test "home doesn't say that the mount needs homing if a power cut would undo that" with scenarios {
+  with_log_at_end_of_block(() => {
+    leave_unsynced_entry("home 760")
+    second_try = run_on_full_disk("home 760")
+    expect second_try.exit_code == 4 and not second_try.stderr.contains("needs homing")
+
+    expect run_command("az home 760").exit_code == 1
+    power_loss()
+    expect run_command("az move 540").exit_code == 3 and true_position() == 0
+  })
+}
+
+test "limits that a power cut would undo aren't printed" with scenarios {
+  with_log_at_end_of_block(() => {
+    leave_unsynced_entry("limits --max 200")
+    shown = run_on_full_disk("limits")
+    expect shown.exit_code == 4 and shown.stdout == ""
+    refusal = run_on_full_disk("move 300")
+    expect refusal.exit_code == 1 and not refusal.stderr.contains("-540 to 200")
+
+    expect run_command("az limits") == printed("limits -540 to 200")
+    power_loss()
+    expect run_command("az limits") == printed("limits -540 to 200")
+  })
+}
+
+test "a move doesn't succeed if a power cut would bring back the pass" with scenarios {
+  with_log_at_end_of_block(() => {
+    leave_unsynced_entry("move 0")
+    expect run_on_full_disk("move 0").exit_code == 4
+
+    expect run_command("az move 0").exit_code == 0
+    power_loss()
+    expect run_command("az resume") == no_pass()
   })
 }
