@@ -231,6 +231,11 @@ fn perform(edit log: Journal, folder: Path, command: Command) {
     }
   }
 
+  // What the log replayed may not be on the disk, so a `home` only relies on an entry of its own.
+  claim if command is :home(_) and not fails error.Error and fails {
+    any Journal.append(_, entry) returned _ { entry is :lost }
+  }
+
   // A simulated reading isn't where the mount is, so it never gives the journal a position.
   claim before Journal.append(_, entry) {
     if command is :recover(options) and options.encoder is not none { entry is :lost }

@@ -1519,3 +1519,42 @@ test "a move doesn't succeed if a power cut would bring back the pass" with scen
     expect run_command("az resume") == no_pass()
   })
 }
+
+// The second command of each pair reports on what the first one tried to journal.
+test "whatever fails in two commands, a power cut undoes nothing that the second one said"
+    with scenarios {
+  (first, second) = each(
+    ("home 760", "home 760"),
+    ("recover --encoder 180", "home 5"),
+    ("limits --max 200", "limits"),
+    ("limits --max 200", "move 300"),
+    ("move 0", "point 0"),
+  )
+
+  changes = each(4..10)
+  with_log_at_end_of_block(() => {
+    _ = run_on_failing_disk(first, changes, failures: each(1, 9))
+    answer = simulate(() => {
+      if each(false, true) { run_on_full_disk(second) } else { run_command("az {second}") }
+    })
+
+    power_loss()
+    expect_as_told(second, answer)
+  })
+}
+
+// Expects all that `answer` said of the limits, the position and the pass to be so still.
+fn expect_as_told(command: Str, answer: CommandResult) {
+  said = answer.stdout + answer.stderr
+  for limits in ["-540 to 540", "-540 to 200"] {
+    if said.contains(limits) {
+      expect run_command("az limits") == printed("limits {limits}")
+    }
+  }
+
+  if said.contains("now needs homing") {
+    expect run_command("az move 10").exit_code == 3 and true_position() == 0
+  }
+
+  if answer.exit_code == 0 and command != "limits" { expect run_command("az resume") == no_pass() }
+}
