@@ -18,7 +18,8 @@
    them is refused before any of it is made.
 5. Once the journal and the encoder disagree, nothing moves until an operator homes the mount. Only
    a disagreement that never reaches the disk may be forgotten, since there's no second store.
-6. After a `home` that's refused, nothing moves until a `home` succeeds.
+6. Once `home` says that the mount needs homing, as every refusal does, nothing moves until a `home`
+   succeeds, even after a power cut.
 7. With a tolerance, no position is accepted that's farther than that from the journal's position or
    its open leg.
 8. A pass that's accepted never leaves the limits or unwinds partway, and one that fits on some turn
@@ -26,8 +27,8 @@
 9. After a crash anywhere in a pass, `resume` visits just the bearings that remain, in order, at the
    positions first chosen.
 10. A pass that's dropped or finished never moves the mount again.
-11. Once a change of limits is printed, those are the limits until the next change, through restarts
-    and the journal's being cut back.
+11. Limits that are printed stay in force until the next change, through restarts, power cuts and
+    the journal's being cut back.
 12. A crash or a disk failure during a change leaves the old pair of limits or the new pair, never
     one of each.
 13. `limits` never moves the mount.
@@ -56,6 +57,11 @@
   that's a disagreement, as it is beyond the tolerance.
 - `home` gives up the old position before it looks at the new one. If the encoder then fails, the
   message says that the mount now needs homing, as a refusal's does.
+- A `home` only says that the mount needs homing once it has journaled that itself. So it's exit 4
+  on a full disk, even if the position was already unknown.
+- After a crash or a disk failure, the log has to be copied before it's sure to outlast a power cut.
+  While the disk refuses that, `limits` is exit 4, and so is a `move` or a `point` with nowhere to
+  go. A refusal for the limits is still exit 1, but doesn't give them.
 - A `home` that's killed, or whose journal fails, may leave the old position, none, or the new one
   if that was allowed.
 - `point` goes clockwise when both ways are as short. It never falls back on the other way, and

@@ -221,11 +221,16 @@ pub fn home(edit journal: Journal, position: Int) {
 
   claim journal.pass is none or Journal.append failed _
 
-  if journal.latest.expected() is not none { journal.append(:lost) }
+  was_known = journal.latest.expected() is not none
+  if was_known { journal.append(:lost) }
 
   // The log drops a damaged last record, so either way a second entry follows that one.
   check_home(journal.axis, position) catch refusal {
-    journal.append(:lost) catch _ {}  // The position is unknown even if this fails.
+    // Only an entry of this command's own is sure to be on the disk.
+    journal.append(:lost) catch e {
+      if not was_known { fail e }
+    }
+
     fail refusal
   }
 
@@ -519,10 +524,20 @@ fn drop_pass(edit journal: Journal) {
   proved require journal.latest is :homed(_) | :completed(_) | :recovered(_)
 
   claim journal.axis == old journal.axis and journal.latest == old journal.latest
-  claim if succeeds { not journal.has_unfinished_pass() } else { Journal.append failed _ }
+  claim if succeeds {
+    not journal.has_unfinished_pass()
+      and (Journal.append returned _ or Journal.is_durable returned true)
+  } else {
+    Journal.append failed _ or Journal.check_durable failed _
+  }
+
   claim before Journal.append(_, entry) { entry is :pass_dropped }
 
-  if journal.has_unfinished_pass() { journal.append(:pass_dropped) }
+  if journal.has_unfinished_pass() {
+    journal.append(:pass_dropped)
+  } else {
+    journal.check_durable()
+  }
 }
 
 // Returns where the mount is, and where it would face each bearing on the nearest turn that the

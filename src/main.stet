@@ -36,6 +36,12 @@ claim never uses Journal.append except [
 
 claim never uses controller.home except [perform]
 
+// The limits are only given out once the log has confirmed that they're on the disk.
+claim before describe_limits {
+  Journal.is_durable returned true
+    or any Journal.append(_, entry) returned _ { entry is :limits_set(_) }
+}
+
 // Journals the azimuth moves of a simulated antenna mount, and recovers its position after a crash.
 // Angles are in encoder counts, and clockwise is positive.
 data Options { folder: cli.File, command: Command }
@@ -137,7 +143,7 @@ fn run(folder: Path, command: Command) fails Failure {
   axis = log.axis
   with Drive = mount_for(command, folder, axis) { perform(edit log, folder, command) } catch e {
     var failure = match e {
-      OutsideLimits(outside) => limits_failure(outside, axis)
+      OutsideLimits(outside) => limits_failure(outside, log)
       BadLimits(problem) => new_limits_failure(problem)
       WrongHome(wrong) => wrong_home_failure(wrong, axis)
       NotABearing(_) => Failure {
@@ -273,9 +279,11 @@ fn perform(edit log: Journal, folder: Path, command: Command) {
     :limits(given) => {
       if given.min is not none or given.max is not none {
         controller.set_limits(edit log, given.min, given.max)
+      } else {
+        log.check_durable()
       }
 
-      Console.print("limits {log.axis.min} to {log.axis.max}")
+      Console.print("limits {describe_limits(log.axis)}")
     }
     :push(counts) => {
       position = Mount { folder, axis: log.axis }.turn_by(counts) catch e {
@@ -311,6 +319,8 @@ fn print_pass(log: Journal) {
   Console.print("pass {describe_ends(pass.positions)}, {progress}")
 }
 
+fn describe_limits(axis: Axis) -> Text { "{axis.min} to {axis.max}" }
+
 fn describe_ends(positions: [Position]) -> Text {
   "from {positions[0]} to {positions[positions.size - 1]}"
 }
@@ -328,17 +338,15 @@ fn describe(entry: journal.Entry) -> Text {
   }
 }
 
-fn limits_failure(outside: OutsideLimits, axis: Axis) -> Failure {
+fn limits_failure(outside: OutsideLimits, log: Journal) -> Failure {
   what = match outside {
     :target(position) => "{position} is"
     :path(position) => "the path would reach {position},"
     :every_turn => "on every turn, the pass would go"
   }
 
-  Failure {
-    exit: :refused,
-    message: "{what} outside the cable wrap limits, {axis.min} to {axis.max}",
-  }
+  limits = if log.is_durable() { describe_limits(log.axis) } else { "which may not be on the disk" }
+  Failure { exit: :refused, message: "{what} outside the cable wrap limits, {limits}" }
 }
 
 fn new_limits_failure(problem: BadLimits) -> Failure {

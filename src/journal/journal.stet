@@ -189,6 +189,21 @@ pub unique type Journal {
 
 pub fn Journal.has_unfinished_pass(self) -> Bool { @pass is some(pass) and not pass.is_finished() }
 
+// Whether the entries that were replayed will outlast a power cut. One whose sync failed still
+// reads back, so the log copies itself after a failure or a crash, and takes no entry until it has.
+pub fn Journal.is_durable(self) -> Bool {
+  claim last wal.BlockingLog.is_ok returned result
+
+  @log.is_ok()
+}
+
+// Call this before giving an answer that has to last, unless an append has just succeeded.
+pub fn Journal.check_durable(self) {
+  claim succeeds == (Journal.is_durable returned true)
+
+  if not @is_durable() { fail error.new(500, "its last entry may not be on the disk") }
+}
+
 const log_name = "journal"
 
 // Every start replays the log, so it's cut back after about this much growth.
