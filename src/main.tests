@@ -1477,15 +1477,16 @@ fn run_on_full_disk(command: Str) -> CommandResult {
   answer
 }
 
-// Runs a command whose entry can be neither synced nor removed.
-fn leave_unsynced_entry(command: Str) {
-  expect run_on_failing_disk(command, changes: 7, failures: 9).exit_code == 4
+// Runs a command whose entry can be neither synced nor removed, and returns its exit code.
+fn leave_unsynced_entry(command: Str) -> Int {
+  answer = run_on_failing_disk(command, changes: 7, failures: 9)
   expect main_host().edit_disk(disk => disk.has_lost_writes())
+  answer.exit_code
 }
 
 test "home doesn't say that the mount needs homing if a power cut would undo that" with scenarios {
   with_log_at_end_of_block(() => {
-    leave_unsynced_entry("home 760")
+    expect leave_unsynced_entry("home 760") == 4
     second_try = run_on_full_disk("home 760")
     expect second_try.exit_code == 4 and not second_try.stderr.contains("needs homing")
 
@@ -1497,7 +1498,7 @@ test "home doesn't say that the mount needs homing if a power cut would undo tha
 
 test "limits that a power cut would undo aren't printed" with scenarios {
   with_log_at_end_of_block(() => {
-    leave_unsynced_entry("limits --max 200")
+    expect leave_unsynced_entry("limits --max 200") == 4
     shown = run_on_full_disk("limits")
     expect shown.exit_code == 4 and shown.stdout == ""
     refusal = run_on_full_disk("move 300")
@@ -1511,7 +1512,7 @@ test "limits that a power cut would undo aren't printed" with scenarios {
 
 test "a move doesn't succeed if a power cut would bring back the pass" with scenarios {
   with_log_at_end_of_block(() => {
-    leave_unsynced_entry("move 0")
+    expect leave_unsynced_entry("move 0") == 4
     expect run_on_full_disk("move 0").exit_code == 4
 
     expect run_command("az move 0").exit_code == 0
@@ -1521,23 +1522,32 @@ test "a move doesn't succeed if a power cut would bring back the pass" with scen
 }
 
 // The second command of each pair reports on what the first one tried to journal.
-test "whatever fails in two commands, a power cut undoes nothing that the second one said"
+const try_and_ask: List<(Text, Text)> = [
+  ("home 760", "home 760"),
+  ("home 0", "home 5"),
+  ("recover --encoder 180", "home 5"),
+  ("limits --max 200", "limits"),
+  ("limits --max 200", "move 300"),
+  ("move 0", "point 0"),
+]
+
+test "wherever the disk fails in one command, a power cut undoes nothing that the next one said"
     with scenarios {
-  (first, second) = each(
-    ("home 760", "home 760"),
-    ("recover --encoder 180", "home 5"),
-    ("limits --max 200", "limits"),
-    ("limits --max 200", "move 300"),
-    ("move 0", "point 0"),
-  )
-
-  changes = each(4..10)
+  (first, second) = each(try_and_ask)
   with_log_at_end_of_block(() => {
-    _ = run_on_failing_disk(first, changes, failures: each(1, 9))
-    answer = simulate(() => {
-      if each(false, true) { run_on_full_disk(second) } else { run_command("az {second}") }
-    })
+    _ = run_on_failing_disk(first, changes: each(0..14), failures: each(1, 9))
+    answer = if each(false, true) { run_on_full_disk(second) } else { run_command("az {second}") }
+    power_loss()
+    expect_as_told(second, answer)
+  })
+}
 
+test "whatever fails after an unsynced entry, a power cut undoes nothing that was said"
+    with scenarios {
+  (first, second) = each(try_and_ask)
+  with_log_at_end_of_block(() => {
+    _ = leave_unsynced_entry(first)
+    answer = simulate(() => run_command("az {second}"))
     power_loss()
     expect_as_told(second, answer)
   })
