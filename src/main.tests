@@ -1568,3 +1568,12 @@ fn expect_as_told(command: Str, answer: CommandResult) {
 
   if answer.exit_code == 0 and command != "limits" { expect run_command("az resume") == no_pass() }
 }
+
+test "a home that one disk error stops doesn't end the need for homing" with scenarios {
+  with_mount(() => {
+    expect run_command("az home 760").exit_code == 1
+    second_try = run_on_failing_disk("home 0", changes: each(0..20), failures: 1)
+    if each(false, true) { power_loss() }
+    expect run_command("az move 10").exit_code == if second_try.exit_code == 0 { 0 } else { 3 }
+  })
+}
