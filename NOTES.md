@@ -63,7 +63,8 @@
   While the disk refuses that, `limits` is exit 4, and so is a `move` or a `point` with nowhere to
   go. A refusal for the limits is still exit 1, but doesn't give them.
 - A `home` that's killed, or whose journal fails, may leave the old position, none, or the new one
-  if that was allowed.
+  if that was allowed. It takes the new one back if the disk lets it, and otherwise it counts as
+  having succeeded for rule 6.
 - `point` goes clockwise when both ways are as short. It never falls back on the other way, and
   doesn't move if the mount already faces the bearing. It chooses its target and starts its first
   leg from the same reading.

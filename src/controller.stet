@@ -234,7 +234,10 @@ pub fn home(edit journal: Journal, position: Int) {
     fail refusal
   }
 
-  journal.append(:homed(position))
+  journal.append(:homed(position)) catch failure {
+    journal.append(:lost) catch _ {}  // The log may have the position, though it wasn't counted.
+    fail failure
+  }
 }
 
 fn check_home(axis: Axis, position: Int) {
