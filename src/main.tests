@@ -103,12 +103,66 @@ test "whatever stops a homing, it says so, and nothing moves until one succeeds"
   })
 }
 
-test "a wrong use of home changes nothing" with scenarios {
-  arguments = each("", " north", " 0 0", " 99999999999999999999")
+test "a typo in home gives up the old position" with scenarios {
+  with_tolerance(10, () => {
+    expect run_command("az push 360").exit_code == 0
+    expect run_command("az home 36O")
+      == failed(2, "POSITION has to be an integer (see --help); the mount now needs homing")
+    expect run_command("az move 540") == failed(3, "manual homing needed: the position isn't known")
+    expect true_position() == 360
+  })
+}
+
+test "asking for help, or a wrong use of another command, changes nothing" with scenarios {
+  (arguments, exit_code) = each(
+    ("az home --help", 0),
+    ("az home 36O -h", 0),
+    ("az help home", 0),
+    ("az --help home", 0),
+    ("az move home", 2),
+    ("az hone 0", 2),
+    ("home 0", 2),
+    ("home az 0", 2),
+    ("'' home 0", 2),
+  )
+
   with_mount(() => {
-    expect run_command("az home{arguments}").exit_code == 2
-    expect run_command("az recover")
-      == printed("journal ends with homing at 0\nposition 0 (turn 0, encoder 0)")
+    files = journal_files()
+    answer = run_command(arguments)
+    expect answer.exit_code == exit_code and not answer.stderr.contains("homing")
+    expect journal_files() == files
+  })
+}
+
+test "with no journal, a wrong use of home creates nothing" with scenarios {
+  scenarios.run(main, autostart: false, () => {
+    expect run_command("az home 36O") == failed(2, "POSITION has to be an integer (see --help)")
+    expect not main_host().edit_disk(disk => disk.is_folder("az"))
+  })
+}
+
+const position_may_remain = "; the old position may still be in force\n"
+
+test "a home that can't open or write the journal says what that may leave" with scenarios {
+  position = each("0", "760", "36O")
+  with_mount(() => {
+    failure = match each(0..3) {
+      0 => run_on_full_disk("home {position}")
+      1 => {
+        main_host().edit_disk(disk => { disk.denied = [each("az/journal.0", "az/journal.count")] })
+        run_command("az home {position}")
+      }
+      else => {
+        write_bearings("pass", [10])
+        scenarios.set_disk_fault(:stalled("pass"))
+        other = scenarios.start_command("az plan pass")
+        expect other.wait_for_exit(1s) is none
+        run_command("az home {position}")
+      }
+    }
+
+    expect failure.exit_code == 4 and failure.stderr.ends_with(position_may_remain)
+    expect not failure.stderr.contains("needs homing")
   })
 }
 
@@ -492,7 +546,7 @@ test "a damaged byte in the journal never brings back a turn that homing correct
 }
 
 test "a damaged byte never undoes a disagreement or a refused homing" with scenarios {
-  (command, exit_code) = each(("recover --encoder 180", 3), ("home 760", 1))
+  (command, exit_code) = each(("recover --encoder 180", 3), ("home 760", 1), ("home 36O", 2))
   with_mount(() => {
     expect run_command("az {command}").exit_code == exit_code
     for_each_damaged_byte(() => {
@@ -835,6 +889,7 @@ test "a pass is dropped by a disagreement, by homing and by any move that's acce
     ("home 20", 0),
     ("home 21", 1),
     ("home 740", 1),
+    ("home north", 2),
     ("move 20", 0),
     ("move 25", 0),
     ("move 100 --crash-after 0", 5),
@@ -847,7 +902,7 @@ test "a pass is dropped by a disagreement, by homing and by any move that's acce
     write_bearings("here", [20])
     expect run_command("az {command}").exit_code == exit_code
     power_loss()
-    if exit_code is 1 | 3 { expect run_command("az home 20").exit_code == 0 }
+    if exit_code is 1..=3 { expect run_command("az home 20").exit_code == 0 }
     expect progress() is none
 
     position = true_position()
@@ -863,7 +918,6 @@ test "a pass outlasts wrong usage, a plan and a refusal for the limits" with sce
     ("track too_long", 1),
     ("plan too_long", 1),
     ("plan pass", 0),
-    ("home north", 2),
     ("point 360", 2),
     ("track missing", 2),
   )
