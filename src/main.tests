@@ -113,6 +113,49 @@ test "a typo in home gives up the old position" with scenarios {
   })
 }
 
+table Word   | text: Str {
+  right      | "20"
+  wrong      | "21"
+  name       | "north"
+  fraction   | "20.0"
+  too_large  | "99999999999999999999"
+  empty      | "''"
+  dash       | "-"
+  dashes     | "--"
+  letter     | "-O"
+  option     | "--force"
+  with_value | "--min=0"
+  help       | "--help"
+}
+
+type Words = List<Word> where it.size <= 3
+
+// A stray option may come before the word home too.
+test "whatever home is given, it homes the mount, gives up the position or shows the help" (
+  words: Words,
+  start: u8,
+) with scenarios {
+  starts = ["az home", "az home", "az --force home", "-f az home", "az -- home"]
+  arguments = words.map(word => " {word.text}").join("")
+  with_pass(() => {
+    answer = run_command("{starts[start % starts.size]}{arguments}")
+    power_loss()
+    if answer.stdout.starts_with("usage: ") {
+      expect words.has(:help) and answer.exit_code == 0 and progress() == 3
+      return
+    }
+
+    if answer.exit_code != 0 {
+      expect answer.exit_code is 1 | 2 and answer.stderr.ends_with("; the mount now needs homing\n")
+      expect run_command("az move 10").exit_code == 3 and run_command("az home 20").exit_code == 0
+    } else {
+      expect words.filter(word => word != :dashes) == [:right]
+    }
+
+    expect run_command("az resume") == no_pass() and true_position() == 20
+  })
+}
+
 test "asking for help, or a wrong use of another command, changes nothing" with scenarios {
   (arguments, exit_code) = each(
     ("az home --help", 0),
@@ -1579,6 +1622,8 @@ test "a move doesn't succeed if a power cut would bring back the pass" with scen
 const try_and_ask: List<(Text, Text)> = [
   ("home 760", "home 760"),
   ("home 0", "home 5"),
+  ("home 760", "home 36O"),
+  ("home 36O", "home"),
   ("recover --encoder 180", "home 5"),
   ("limits --max 200", "limits"),
   ("limits --max 200", "move 300"),
