@@ -18,8 +18,8 @@
    them is refused before any of it is made.
 5. Once the journal and the encoder disagree, nothing moves until an operator homes the mount. Only
    a disagreement that never reaches the disk may be forgotten, since there's no second store.
-6. Once `home` says that the mount needs homing, as every refusal does, nothing moves until a `home`
-   succeeds, even after a power cut.
+6. Once `home` says that the mount needs homing, as it does when it's refused or is wrong usage,
+   nothing moves until a `home` succeeds, even after a power cut.
 7. With a tolerance, no position is accepted that's farther than that from the journal's position or
    its open leg.
 8. A pass that's accepted never leaves the limits or unwinds partway, and one that fits on some turn
@@ -57,6 +57,9 @@
   that's a disagreement, as it is beyond the tolerance.
 - `home` gives up the old position before it looks at the new one. If the encoder then fails, the
   message says that the mount now needs homing, as a refusal's does.
+- The arguments of `home` are all that follows that word, and a `--help` or `-h` among them asks for
+  help. A mistake before it, or in the word itself, isn't a `home`, and changes nothing. If there's
+  no journal, or it fails or is damaged, that's reported in place of a bad argument.
 - A `home` only says that the mount needs homing once it has journaled that itself. So it's exit 4
   on a full disk, even if the position was already unknown.
 - After a crash or a disk failure, the log has to be copied before it's sure to outlast a power cut.

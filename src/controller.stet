@@ -246,6 +246,16 @@ fn check_home(axis: Axis, position: Int) {
   if axis.reading_at(position) != reading { fail WrongHome { position, reading } }
 }
 
+// Makes the mount need homing, and drops any pass, without reading the encoder.
+pub fn give_up_position(edit journal: Journal) {
+  claim never uses Drive
+  claim before Journal.append(_, entry) { entry is :lost }
+  claim if succeeds { journal.latest is :lost and journal.pass is none }
+
+  journal.append(:lost)
+  journal.append(:lost) catch _ {}  // This is a second copy, as in `locate`.
+}
+
 // Changes the cable wrap limits. One that's none stays as it is.
 pub fn set_limits(edit journal: Journal, new_min: Position?, new_max: Position?) {
   spec low = new_min else (old journal).axis.min

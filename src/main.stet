@@ -29,12 +29,18 @@ claim never uses Journal.append except [
   controller.recover,
   controller.locate,
   controller.home,
+  controller.give_up_position,
   controller.set_limits,
   controller.track,
   controller.drop_pass,
 ]
 
 claim never uses controller.home except [perform]
+
+// A `home` only says that the mount needs homing once it has journaled that itself.
+claim before now_needs_homing {
+  any Journal.append(_, entry) returned _ { entry is :lost }
+}
 
 // The limits are only given out once the log has confirmed that they're on the disk.
 claim before describe_limits {
@@ -48,7 +54,7 @@ data Options { folder: cli.File, command: Command }
 
 type Command =
   | init(Init)  // start a journal
-  | home(position: Int)  // say where the mount really is, with its whole turns
+  | home(position: HomeArguments)  // say where the mount really is: one position, with its turns
   | move(target: Int, Move)  // slew to an unwrapped position
   | point(bearing: Int, Point)  // slew to an angle within one turn
   | track(file: cli.File, Follow)  // start a pass through the bearings in a file, and follow it
@@ -91,6 +97,11 @@ data NewLimits {
   max: Position?,  // set the clockwise cable wrap limit
 }
 
+// Even a wrong use of `home` has to reach the journal, and this program's limits only let it use
+// DIR if cli accepts the command line. So `home` takes any arguments, and `position_in` checks
+// them.
+type HomeArguments = List<cli.AnyText>
+
 type Distance = Int where it >= 0
 type BearingCount = Int where it >= 1
 
@@ -114,6 +125,7 @@ table Exit     | code: u8 {
 }
 
 data Failure { exit: Exit, message: Text }
+data NotAPosition {}
 
 fn main() -> u8 {
   options = cli.read<Options>("axis") catch e { return cli.report(e) }
@@ -125,6 +137,7 @@ fn main() -> u8 {
 }
 
 fn run(folder: Path, command: Command) fails Failure {
+  is_home = command is :home(_)
   var log = open_journal(folder, command) catch e {
     fail match e {
       OpenError(:not_created) => Failure {
@@ -135,17 +148,21 @@ fn run(folder: Path, command: Command) fails Failure {
         exit: :refused,
         message: "there's already a journal",
       }
-      io.Error(reason) => Failure { exit: :fault, message: "{reason}" }
-      error.Error(reason) => journal_failure(reason)
+      io.Error(reason) => journal_fault("{reason}", is_home)
+      error.Error(reason) => journal_failure(reason, is_home)
     }
   }
 
   axis = log.axis
   with Drive = mount_for(command, folder, axis) { perform(edit log, folder, command) } catch e {
-    var failure = match e {
+    failure = match e {
       OutsideLimits(outside) => limits_failure(outside, log)
       BadLimits(problem) => new_limits_failure(problem)
       WrongHome(wrong) => wrong_home_failure(wrong, axis)
+      NotAPosition(_) => Failure {
+        exit: :wrong_usage,
+        message: "home takes one POSITION, an integer",
+      }
       NotABearing(_) => Failure {
         exit: :wrong_usage,
         message: "a bearing is from 0 to {axis.counts_per_turn - 1}",
@@ -158,11 +175,10 @@ fn run(folder: Path, command: Command) fails Failure {
       BadFile(problem) => file_failure(problem, axis)
       NeedsHoming(reason) => homing_failure(reason, axis)
       DriveFault(fault) => drive_failure(fault)
-      error.Error(reason) => fail journal_failure(reason)
+      error.Error(reason) => fail journal_failure(reason, is_home)
     }
 
-    if command is :home(_) { failure.message.add("; the mount now needs homing") }
-    fail failure
+    fail if is_home { now_needs_homing(failure) } else { failure }
   }
 }
 
@@ -188,7 +204,10 @@ fn mount_for(command: Command, folder: Path, axis: Axis) -> Mount {
 
 fn perform(edit log: Journal, folder: Path, command: Command) {
   // The mount is only homed or moved at an operator's word, and just as they gave it.
-  claim before controller.home(_, position) { command is :home(given) and given == position }
+  claim before controller.home(_, position) {
+    command is :home([word]) and word.text().to_int() == position
+  }
+
   claim before controller.move(_, waypoints, target) {
     command is :move(given, options) and given == target and options.via == waypoints
   }
@@ -228,10 +247,10 @@ fn perform(edit log: Journal, folder: Path, command: Command) {
       and log.axis.max == (given.max else old log.axis.max)
   }
 
-  // Once an operator has given a position, the old one is gone, unless the disk refuses to say so.
-  claim if command is :home(given) {
+  // After any use of `home`, the old position is gone, unless the disk refuses to say so.
+  claim if command is :home(arguments) {
     if succeeds {
-      log.latest.says_at(given)
+      arguments is [word] and word.text().to_int() is some(given) and log.latest.says_at(given)
     } else {
       if fails error.Error { Journal.append failed _ } else { log.latest.expected() is none }
     }
@@ -249,7 +268,12 @@ fn perform(edit log: Journal, folder: Path, command: Command) {
 
   match command {
     :init(_) => Console.print("journal started; home the mount before moving it")
-    :home(position) => {
+    :home(arguments) => {
+      position = position_in(arguments) else {
+        controller.give_up_position(edit log)
+        fail NotAPosition {}
+      }
+
       controller.home(edit log, position)
       print_position(log.axis, position)
     }
@@ -305,6 +329,11 @@ fn perform(edit log: Journal, folder: Path, command: Command) {
       print_position(log.axis, position)
     }
   }
+}
+
+fn position_in(arguments: HomeArguments) -> Int? {
+  [word] = arguments else return none
+  word.text().to_int()
 }
 
 fn print_position(axis: Axis, position: Int) {
@@ -410,13 +439,24 @@ fn drive_failure(fault: DriveFault) -> Failure {
   Failure { exit: :fault, message }
 }
 
-fn journal_failure(reason: error.Error) -> Failure {
-  // The log's own message advises restoring a backup, but an old journal may be whole turns out.
-  message = if reason.cause is :damaged {
-    "the journal is damaged; move its files aside, run init, and home the mount"
-  } else {
-    "the journal failed: {reason.operator_message()}"
+fn now_needs_homing(failure: Failure) -> Failure {
+  Failure { ..failure, message: "{failure.message}; the mount now needs homing" }
+}
+
+fn journal_failure(reason: error.Error, is_home: Bool) -> Failure {
+  if reason.cause is not :damaged {
+    return journal_fault("the journal failed: {reason.operator_message()}", is_home)
   }
 
-  Failure { exit: :fault, message }
+  // The log's own message advises restoring a backup, but an old journal may be whole turns out.
+  Failure {
+    exit: :fault,
+    message: "the journal is damaged; move its files aside, run init, and home the mount",
+  }
+}
+
+// Reports a journal that can't be used now, but may work again.
+fn journal_fault(message: Str, is_home: Bool) -> Failure {
+  warning = if is_home { "; the old position may still be in force" } else { "" }
+  Failure { exit: :fault, message: "{message}{warning}" }
 }

@@ -107,7 +107,7 @@ test "a typo in home gives up the old position" with scenarios {
   with_tolerance(10, () => {
     expect run_command("az push 360").exit_code == 0
     expect run_command("az home 36O")
-      == failed(2, "POSITION has to be an integer (see --help); the mount now needs homing")
+      == failed(2, "home takes one POSITION, an integer; the mount now needs homing")
     expect run_command("az move 540") == failed(3, "manual homing needed: the position isn't known")
     expect true_position() == 360
   })
@@ -130,15 +130,12 @@ table Word   | text: Str {
 
 type Words = List<Word> where it.size <= 3
 
-// A stray option may come before the word home too.
 test "whatever home is given, it homes the mount, gives up the position or shows the help" (
   words: Words,
-  start: u8,
 ) with scenarios {
-  starts = ["az home", "az home", "az --force home", "-f az home", "az -- home"]
   arguments = words.map(word => " {word.text}").join("")
   with_pass(() => {
-    answer = run_command("{starts[start % starts.size]}{arguments}")
+    answer = run_command("az home{arguments}")
     power_loss()
     if answer.stdout.starts_with("usage: ") {
       expect words.has(:help) and answer.exit_code == 0 and progress() == 3
@@ -164,6 +161,7 @@ test "asking for help, or a wrong use of another command, changes nothing" with 
     ("az --help home", 0),
     ("az move home", 2),
     ("az hone 0", 2),
+    ("az --force home 0", 2),
     ("home 0", 2),
     ("home az 0", 2),
     ("'' home 0", 2),
@@ -179,7 +177,7 @@ test "asking for help, or a wrong use of another command, changes nothing" with 
 
 test "with no journal, a wrong use of home creates nothing" with scenarios {
   scenarios.run(main, autostart: false, () => {
-    expect run_command("az home 36O") == failed(2, "POSITION has to be an integer (see --help)")
+    expect run_command("az home 36O") == failed(2, "no journal here; run init")
     expect not main_host().edit_disk(disk => disk.is_folder("az"))
   })
 }
