@@ -1674,3 +1674,31 @@ test "a home that one disk error stops doesn't end the need for homing" with sce
     expect run_command("az move 10").exit_code == if second_try.exit_code == 0 { 0 } else { 3 }
   })
 }
+
+test "a journal that has lost its count needs homing, even after a change of limits"
+    with scenarios {
+  with_tolerance(10, () => {
+    expect run_command("az move 360").exit_code == 0
+    remove_file("az/journal.count")
+    contents = read_file_bytes("az/journal.0") else panic("a short log is in its first file")
+    write_file("az/journal.0", contents[..73])
+
+    needs_homing = failed(3, "manual homing needed: the position isn't known")
+    if each(false, true) { expect run_command("az recover") == needs_homing }
+    expect run_command("az limits") == printed("limits -540 to 540")
+    expect run_command("az limits --min 100") == printed("limits 100 to 540")
+    expect run_command("az move 540") == needs_homing and true_position() == 360
+
+    expect run_command("az home 360").exit_code == 0
+    expect run_command("az move 540").exit_code == 0 and true_position() == 540
+  })
+}
+
+test "putting a lost count back doesn't end the need for homing" with scenarios {
+  with_mount(() => {
+    remove_file("az/journal.count")
+    expect run_command("az move 10").exit_code == 3
+    write_file("az/journal.count", "1\n")
+    expect run_command("az move 10").exit_code == 3
+  })
+}
