@@ -1137,6 +1137,7 @@ type Order =
   | push_and_recover(is_clockwise: Bool)
   | home
   | limits(min: Stop?, max: Stop?)
+  | lose_count
 
 type Orders = List<Order> where it.size <= 10
 
@@ -1172,6 +1173,10 @@ fn Station.obey(edit self, order: Order) -> Int {
       @set_pass([])
       @is_homed = @allows(@position)
       if not @is_homed { return 1 }
+    }
+    :lose_count => {
+      @set_pass([])
+      @is_homed = false
     }
     :limits(none, none) => {}
     :limits(min, max) => {
@@ -1210,6 +1215,10 @@ fn run_order(order: Order) -> CommandResult {
       run_command("az recover")
     }
     :home => run_command("az home {true_position()}")
+    :lose_count => {
+      remove_file("az/journal.count")
+      run_command("az push 0")
+    }
     :limits(min, max) => run_command(
       "az limits"
         + (min.map(stop => " --min {60 * stop}") else "")
@@ -1700,5 +1709,44 @@ test "putting a lost count back doesn't end the need for homing" with scenarios 
     expect run_command("az move 10").exit_code == 3
     write_file("az/journal.count", "1\n")
     expect run_command("az move 10").exit_code == 3
+  })
+}
+
+// A damaged log may be refused outright, so this only expects that the mount stays where it is.
+test "without its count, no part of a log moves the mount" (
+  history: History,
+  size: LostBytes?,
+  orders: Orders,
+) with scenarios {
+  with_pass(() => {
+    for event in history { play(event) }
+    remove_file("az/journal.count")
+    if size is some(lost) { lose_end_of_log(lost, none) }
+
+    for order in orders.filter(order => order is not :home | :push_and_recover(_)) {
+      position = true_position()
+      answer = run_order(order)
+      expect true_position() == position and not answer.stdout.contains("position")
+    }
+  })
+}
+
+test "whatever fails once the count is lost, only homing ends that, and no pass comes back"
+    with scenarios {
+  command = each("limits --max 50", "recover", "home 5", "home 0")
+  has_checkpoint = each(false, true)
+  with_journal(has_checkpoint, () => {
+    write_bearings("pass", [0, 100])
+    if not has_checkpoint { expect run_command("az track pass --until 1").exit_code == 0 }
+    remove_file("az/journal.count")
+    _ = simulate(() => run_command("az {command}"))
+    power_loss()
+
+    if command != "home 0" or run_command("az recover").exit_code != 0 {
+      expect run_command("az move 10").exit_code == 3
+      expect run_command("az home 0").exit_code == 0
+    }
+
+    expect run_command("az resume") == no_pass() and true_position() == 0
   })
 }
