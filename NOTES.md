@@ -32,6 +32,7 @@
 12. A crash or a disk failure during a change leaves the old pair of limits or the new pair, never
     one of each.
 13. `limits` never moves the mount.
+14. A journal that has lost its count, or a counted entry, never moves the mount without a new homing.
 
 ## Other rules
 
@@ -91,8 +92,10 @@
 - A change of limits doesn't alter what `recover` says the journal ends with, but its recovery may.
 - A command that finds another one running fails, and doesn't wait, even to show the limits.
 - A damaged journal stops every command until its files are moved aside and `init` is run again.
-  That includes a log with fewer entries than DIR/journal.count says. A journal that has no such
-  file is trusted, and gets one with its next entry.
+  That includes a log with fewer entries than DIR/journal.count says.
+- A journal with no count opens with its log's limits, but no position or pass. The first recovery,
+  `home` or change of limits journals that, and writes a new count. Until then, putting the count
+  back restores the position.
 - The counts per turn can't be changed after `init`, and nor can the tolerance, which is from 0 to a
   quarter turn, rounded down. A turn is at least 4 counts, and neither a turn nor a limit can be
   more than 10^18 counts.

@@ -150,7 +150,7 @@ pub fn recover(edit journal: Journal) -> Position {
   position
 }
 
-// Returns the position that the encoder shows, and journals nothing but a disagreement.
+// Returns the position that the encoder shows, and journals nothing but the loss of one.
 pub fn locate(edit journal: Journal) -> Position {
   claim journal.axis == old journal.axis
   claim if succeeds {
@@ -165,6 +165,11 @@ pub fn locate(edit journal: Journal) -> Position {
   }
 
   claim if succeeds { journal.pass == old journal.pass }
+
+  // This keeps the mount in need of homing even if someone puts a count back.
+  if journal.is_count_missing {
+    journal.append(:lost) catch _ {}
+  }
 
   expected = journal.latest.expected() else fail NeedsHoming.not_homed
   reading = read_encoder(journal.axis)
@@ -221,14 +226,14 @@ pub fn home(edit journal: Journal, position: Int) {
 
   claim journal.pass is none or Journal.append failed _
 
-  was_known = journal.latest.expected() is not none
-  if was_known { journal.append(:lost) }
+  is_giving_up = journal.latest.expected() is not none or journal.is_count_missing
+  if is_giving_up { journal.append(:lost) }
 
   // The log drops a damaged last record, so either way a second entry follows that one.
   check_home(journal.axis, position) catch refusal {
     // Only an entry of this command's own is sure to be on the disk.
     journal.append(:lost) catch e {
-      if not was_known { fail e }
+      if not is_giving_up { fail e }
     }
 
     fail refusal
@@ -334,6 +339,7 @@ pub fn set_limits(edit journal: Journal, new_min: Position?, new_max: Position?)
     }
   }
 
+  if journal.is_count_missing { journal.append(:lost) }
   journal.append(:limits_set(limits))
 }
 

@@ -1,7 +1,8 @@
 // The journal of one axis, which is a write-ahead log in a folder.
 //
 // A log that has lost its end looks like a shorter one, whose last entry may be whole turns out. So
-// a second file keeps count of the entries, and a log that has fewer is damaged.
+// a second file keeps count of the entries, and a log that has fewer is damaged. Without that file,
+// the log is only trusted for its axis.
 pub module
 
 import bytes { Bytes }
@@ -181,11 +182,13 @@ pub unique type Journal {
   folder: Path,
   log: wal.BlockingLog,
   count: Size,  // how many entries have followed the first, including any that were dropped
+  pub readonly is_count_missing: Bool,  // if so, the log may still give a position
   pub readonly axis: Axis,  // with the limits that were set last
   pub readonly latest: Entry,  // the latest that's about the position
   pub readonly pass: Pass?,  // a finished pass may stay here until the next checkpoint
 }
   claim is_in_step(@axis, @latest, @pass)
+  claim if @is_count_missing { @latest is :lost and @pass is none }
 
 pub fn Journal.has_unfinished_pass(self) -> Bool { @pass is some(pass) and not pass.is_finished() }
 
@@ -228,7 +231,7 @@ pub fn create(folder: Path, axis: Axis) -> Journal {
   save_count(folder, 0)  // A journal that was moved aside may have left its count behind.
   first = Entry.configured(axis)
   log.append(bytes.encode(first))
-  Journal.of(folder, log, 0, axis, first, none)
+  Journal.of(folder, log, 0, false, axis, first, none)
 }
 
 // Returns the journal that the log's records add up to.
@@ -236,10 +239,9 @@ pub fn open(folder: Path) -> Journal {
   claim if succeeds {
     last Replay.add(replay, record) returned true
       and replay.axis == result.axis
-      and replay.latest == result.latest
-      and replay.pass == result.pass
+      and (result.is_count_missing or replay.latest == result.latest and replay.pass == result.pass)
       and bytes.try_decode<Entry>(record) is some(entry)
-      and (not entry.is_about_position() or entry == result.latest)
+      and (not entry.is_about_position() or entry == replay.latest)
   }
 
   claim if succeeds {
@@ -250,8 +252,12 @@ pub fn open(folder: Path) -> Journal {
     }
   }
 
-  // It never takes a log that has fewer entries than were counted.
-  claim if succeeds { last read_count returned counted and counted <= result.count }
+  // It never takes a log that has fewer entries than were counted, or a position without a count.
+  claim if succeeds {
+    last read_count returned counted
+      and (counted else 0) <= result.count
+      and result.is_count_missing == (counted is none)
+  }
 
   // It never passes over a record that it can't read, or takes a log with entries for a new one.
   claim if succeeds { Replay.add never returned false }
@@ -278,24 +284,31 @@ pub fn open(folder: Path) -> Journal {
   }
 
   // A crash between an entry and its count leaves the log ahead, which is fine.
-  if replay.count < read_count(folder) { fail damaged("the log has lost its last entries") }
+  counted = read_count(folder)
+  if replay.count < (counted else 0) { fail damaged("the log has lost its last entries") }
 
   axis = replay.axis else fail OpenError.not_created
-  Journal.of(folder, log, replay.count, axis, replay.latest, replay.pass)
+  if counted is none {
+    return Journal.of(folder, log, replay.count, true, axis, :lost, none)
+  }
+
+  Journal.of(folder, log, replay.count, false, axis, replay.latest, replay.pass)
 }
 
 fn Journal.of(
   folder: Path,
   take log: wal.BlockingLog,
   count: Size,
+  is_count_missing: Bool,
   axis: Axis,
   latest: Entry,
   take pass: Pass?,
 ) -> Journal {
   proved require is_in_step(axis, latest, pass)
+  proved require if is_count_missing { latest is :lost and pass is none }
 
   log.set_checkpoint_size(checkpoint_bytes)
-  Journal { folder, log, count, axis, latest, pass }
+  Journal { folder, log, count, is_count_missing, axis, latest, pass }
 }
 
 fn count_file(folder: Path) -> Path { "{folder}/{log_name}.count" }
@@ -304,10 +317,11 @@ fn save_count(folder: Path, count: Size) {
   io.save(count_file(folder), "{count}\n") catch e { fail e.error() }
 }
 
-fn read_count(folder: Path) -> Int {
-  // A journal that an earlier version wrote has no count until its next entry.
-  saved = io.read(count_file(folder)) catch io.Error { reason: :missing, .. } { return 0 }
-  saved.trim().parse_digits(10) else fail damaged("the count of entries isn't a number")
+// Returns none if the count was lost, or the journal is from before there were counts.
+fn read_count(folder: Path) -> Int? {
+  saved = io.read(count_file(folder)) catch io.Error { reason: :missing, .. } { return none }
+  count = saved.trim().parse_digits(10) else fail damaged("the count of entries isn't a number")
+  count
 }
 
 fn damaged(take reason: error.Sentence) -> error.Error {
@@ -320,6 +334,10 @@ pub fn Journal.append(edit self, entry: Entry) {
   require entry is not :configured(_) | :dropped(_)
   proved require entry.may_follow(@latest, @axis, @pass)
 
+  // A new count vouches for the whole log, so the log first has to say that the position is lost.
+  proved require not @is_count_missing or entry is :lost
+
+  claim @is_count_missing == (fails and old @is_count_missing)
   claim @axis == if succeeds { entry.axis_after(old @axis) } else { old @axis }
   claim @latest == if succeeds and entry.is_about_position() { entry } else { old @latest }
   claim if succeeds { entry.turns_pass(old @latest, old @pass, @pass) } else { @pass == old @pass }
@@ -345,6 +363,7 @@ pub fn Journal.append(edit self, entry: Entry) {
   @log.append(bytes.encode(entry))
   @count += 1
   save_count(@folder, @count)
+  @is_count_missing = false
   @axis = entry.axis_after(@axis)
   apply(entry, edit @latest, edit @pass)
 
