@@ -1750,3 +1750,34 @@ test "whatever fails once the count is lost, only homing ends that, and no pass 
     expect run_command("az resume") == no_pass() and true_position() == 0
   })
 }
+
+fn damaged() -> CommandResult {
+  failed(
+    4,
+    "the journal is damaged; move journal.0, journal.1 and journal.count aside, run init, and home the mount",
+  )
+}
+
+test "init doesn't start afresh on a journal whose logs are emptied, cut or gone" with scenarios {
+  with_tolerance(10, () => {
+    expect run_command("az limits --max 200").exit_code == 0
+    contents = read_file_bytes("az/journal.0") else panic("a short log is in its first file")
+    logs = ["az/journal.0", "az/journal.1"]
+    match each(0..3) {
+      0 => for name in logs { write_file(name, "") }
+      1 => write_file("az/journal.0", contents[..20])
+      else => for name in logs { remove_file(name) }
+    }
+
+    for command in [init, "az limits", init] {
+      refusal = run_command(command)
+      expect refusal.exit_code == 4 and refusal.stderr.ends_with(damaged().stderr)
+    }
+
+    for name in logs { remove_file(name) }
+    expect run_command(init) == damaged() and journal_files() == [none, none, copy "2\n".bytes]
+
+    remove_file("az/journal.count")
+    expect run_command(init).exit_code == 0 and run_command("az move 10").exit_code == 3
+  })
+}
