@@ -1781,3 +1781,60 @@ test "init doesn't start afresh on a journal whose logs are emptied, cut or gone
     expect run_command(init).exit_code == 0 and run_command("az move 10").exit_code == 3
   })
 }
+
+type KeptBytes = Int where 0 <= it <= 200
+type Harm = unharmed | removed | cut(KeptBytes) | zeroed_from(KeptBytes)
+
+fn do_harm(name: Str, harm: Harm) {
+  var contents = read_file_bytes(name) else panic("the log has two files")
+  match harm {
+    :unharmed => return
+    :removed => return remove_file(name)
+    :cut(size) => contents.truncate(size)
+    :zeroed_from(start) => for at in start..contents.size { contents[at] = 0 }
+  }
+
+  write_file(name, contents)
+}
+
+const every_command: List<Text> = [
+  "init --counts-per-turn 360 --min -540 --max 540",
+  "limits",
+  "limits --max 540",
+  "home 0",
+  "home 36O",
+  "move 10",
+  "point 10",
+  "track pass",
+  "plan pass",
+  "resume",
+  "recover",
+  "push 1",
+]
+
+test "whatever happens to the logs, the limits are kept or every command calls them damaged" (
+  first_log: Harm,
+  second_log: Harm,
+  has_checkpoint: Bool,
+  is_init_first: Bool,
+) with scenarios {
+  with_journal(has_checkpoint, () => {
+    write_bearings("pass", [10])
+    expect run_command("az limits --max 200").exit_code == 0
+    count = read_file("az/journal.count")
+    do_harm("az/journal.0", first_log)
+    do_harm("az/journal.1", second_log)
+
+    if run_command(if is_init_first { init } else { "az limits" }).exit_code != 4 {
+      expect run_command("az limits") == printed("limits -540 to 200")
+      return
+    }
+
+    for command in every_command {
+      refusal = run_command("az {command}")
+      expect refusal.exit_code == 4 and refusal.stderr.ends_with(damaged().stderr)
+    }
+
+    expect read_file("az/journal.count") == count and true_position() == 0
+  })
+}

@@ -221,8 +221,9 @@ pub fn create(folder: Path, axis: Axis) -> Journal {
       and record == bytes.encode(Entry.configured(axis))
   }
 
-  // It never adds to a log that has entries.
+  // It never adds to a log that has entries, or replaces a count that shows some.
   claim before wal.BlockingLog.append { Replay.add never returned true }
+  claim before save_count { last read_count returned counted and (counted else 0) <= 0 }
 
   var replay = Replay {}
   var log = wal.open_blocking(folder, log_name, record => replay.add(record))
@@ -262,6 +263,11 @@ pub fn open(folder: Path) -> Journal {
   // It never passes over a record that it can't read, or takes a log with entries for a new one.
   claim if succeeds { Replay.add never returned false }
   claim if fails OpenError { Replay.add never returned true }
+
+  // Nor does it take a journal whose count shows entries for no journal.
+  claim if fails OpenError.not_created {
+    last read_count returned counted and (counted else 0) <= 0
+  }
 
   // Opening a log creates it, and a mistyped folder shouldn't get one.
   if not io.exists("{folder}/{log_name}.0") and not io.exists("{folder}/{log_name}.1") {
