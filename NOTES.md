@@ -91,8 +91,10 @@
   in force is a change like any other, so it recovers the position.
 - A change of limits doesn't alter what `recover` says the journal ends with, but its recovery may.
 - A command that finds another one running fails, and doesn't wait, even to show the limits.
-- A damaged journal stops every command until its files are moved aside and `init` is run again.
-  That includes a log with fewer entries than DIR/journal.count says.
+- A damaged journal stops every command, `init` included, until both logs and the count are moved
+  aside. That includes logs that are gone, or have fewer entries than DIR/journal.count says. The
+  count leaves out `init`'s own entry, so losing just that one looks like an `init` that stopped.
+  Moving only the count aside leaves a journal with no count, or none if its logs are empty.
 - A journal with no count opens with its log's limits, but no position or pass. The first recovery,
   `home` or change of limits journals that, and writes a new count. Until then, putting the count
   back restores the position.

@@ -451,7 +451,7 @@ fn journal_failure(reason: error.Error, is_home: Bool) -> Failure {
   // The log's own message advises restoring a backup, but an old journal may be whole turns out.
   Failure {
     exit: :fault,
-    message: "the journal is damaged; move its files aside, run init, and home the mount",
+    message: "the journal is damaged; move journal.0, journal.1 and journal.count aside, run init, and home the mount",
   }
 }
 

@@ -610,10 +610,9 @@ test "a damaged journal stops the mount until it's replaced and homed" with scen
   with_mount(() => {
     expect run_command("az move 400").exit_code == 0
     for name in ["az/journal.0", "az/journal.1"] { write_file(name, "garbage") }
-    expect run_command("az move 0")
-      == failed(4, "the journal is damaged; move its files aside, run init, and home the mount")
+    expect run_command("az move 0") == damaged()
 
-    for name in ["az/journal.0", "az/journal.1"] { remove_file(name) }
+    for name in ["az/journal.0", "az/journal.1", "az/journal.count"] { remove_file(name) }
     expect run_command(init).exit_code == 0
     expect run_command("az home 400").exit_code == 0
     expect true_position() == 400 and recovers_true_position()
@@ -1779,6 +1778,24 @@ test "init doesn't start afresh on a journal whose logs are emptied, cut or gone
 
     remove_file("az/journal.count")
     expect run_command(init).exit_code == 0 and run_command("az move 10").exit_code == 3
+  })
+}
+
+test "an init that stopped before its first entry can be run again" with scenarios {
+  has_logs = each(false, true)
+  scenarios.run(main, autostart: false, files: [("az/journal.count", "0\n".bytes)], () => {
+    if has_logs {
+      for name in ["az/journal.0", "az/journal.1"] { write_file(name, "") }
+    }
+
+    expect run_command("az limits").exit_code == 2
+    expect run_command(init).exit_code == 0 and run_command("az home 0").exit_code == 0
+  })
+}
+
+test "a DIR that's a file has no journal" with scenarios {
+  scenarios.run(main, autostart: false, files: [("az", "0\n".bytes)], () => {
+    expect run_command("az limits") == failed(2, "no journal here; run init")
   })
 }
 

@@ -225,11 +225,13 @@ pub fn create(folder: Path, axis: Axis) -> Journal {
   claim before wal.BlockingLog.append { Replay.add never returned true }
   claim before save_count { last read_count returned counted and (counted else 0) <= 0 }
 
+  _ = has_log(folder)  // This stops at a log that's gone, before opening would make a new one.
   var replay = Replay {}
   var log = wal.open_blocking(folder, log_name, record => replay.add(record))
+  check_count(read_count(folder), replay.count)
   if replay.axis is not none { fail OpenError.already_created }
 
-  save_count(folder, 0)  // A journal that was moved aside may have left its count behind.
+  save_count(folder, 0)  // This comes first, so that no crash leaves a journal without its count.
   first = Entry.configured(axis)
   log.append(bytes.encode(first))
   Journal.of(folder, log, 0, false, axis, first, none)
@@ -270,9 +272,7 @@ pub fn open(folder: Path) -> Journal {
   }
 
   // Opening a log creates it, and a mistyped folder shouldn't get one.
-  if not io.exists("{folder}/{log_name}.0") and not io.exists("{folder}/{log_name}.1") {
-    fail OpenError.not_created
-  }
+  if not has_log(folder) { fail OpenError.not_created }
 
   var replay = Replay {}
   log = wal.open_blocking(folder, log_name, record => replay.add(record))
@@ -289,9 +289,8 @@ pub fn open(folder: Path) -> Journal {
     replay.axis is none
   }
 
-  // A crash between an entry and its count leaves the log ahead, which is fine.
   counted = read_count(folder)
-  if replay.count < (counted else 0) { fail damaged("the log has lost its last entries") }
+  check_count(counted, replay.count)
 
   axis = replay.axis else fail OpenError.not_created
   if counted is none {
@@ -317,6 +316,22 @@ fn Journal.of(
   Journal { folder, log, count, is_count_missing, axis, latest, pass }
 }
 
+// Whether `folder` has either file of a log. Fails if it has neither, though entries were counted.
+fn has_log(folder: Path) -> Bool {
+  // Nothing is locked yet, so this is read first, or a journal that's just starting could look
+  // lost.
+  counted = read_count(folder)
+  if io.exists("{folder}/{log_name}.0") or io.exists("{folder}/{log_name}.1") { return true }
+
+  check_count(counted, 0)
+  false
+}
+
+// A crash between an entry and its count leaves the log ahead, which is fine.
+fn check_count(counted: Int?, in_log: Size) {
+  if in_log < (counted else 0) { fail damaged("the log has lost entries that were counted") }
+}
+
 fn count_file(folder: Path) -> Path { "{folder}/{log_name}.count" }
 
 fn save_count(folder: Path, count: Size) {
@@ -325,7 +340,10 @@ fn save_count(folder: Path, count: Size) {
 
 // Returns none if the count was lost, or the journal is from before there were counts.
 fn read_count(folder: Path) -> Int? {
-  saved = io.read(count_file(folder)) catch io.Error { reason: :missing, .. } { return none }
+  saved = io.read(count_file(folder)) catch io.Error { reason: :missing | :not_folder, .. } {
+    return none
+  }
+
   count = saved.trim().parse_digits(10) else fail damaged("the count of entries isn't a number")
   count
 }
@@ -409,7 +427,11 @@ fn put_record(record: [u8], put: fn([u8])) { put(record) }
 
 // What the records of a log have said so far.
 type Replay { axis: Axis? = none, latest: Entry = :lost, pass: Pass? = none, count: Size = 0 }
-  claim if @axis is some(axis) { is_in_step(axis, @latest, @pass) } else { @pass is none }
+  claim if @axis is some(axis) {
+    is_in_step(axis, @latest, @pass)
+  } else {
+    @pass is none and @count == 0
+  }
 
 // Returns false for a record that this program wouldn't have written here.
 fn Replay.add(edit self, record: [u8]) -> Bool {
