@@ -1855,3 +1855,42 @@ test "whatever happens to the logs, the limits are kept or every command calls t
     expect read_file("az/journal.count") == count and true_position() == 0
   })
 }
+
+test "an option that's given twice is wrong usage, and changes nothing" with scenarios {
+  (command, option, value) = each(
+    ("limits", "--min", "0"),
+    ("limits --min 0", "--max", "200"),
+    ("init --min -540 --max 540", "--counts-per-turn", "360"),
+    ("init --counts-per-turn 360 --max 540", "--min", "-540"),
+    ("init --counts-per-turn 360 --min -540", "--max", "540"),
+    ("init --counts-per-turn 360 --min -540 --max 540", "--tolerance", "10"),
+    ("move 100", "--crash-after", "5"),
+    ("point 100", "--way", "cw"),
+    ("point 100", "--crash-after", "5"),
+    ("track pass", "--until", "4"),
+    ("track pass", "--crash-after", "5"),
+    ("resume", "--until", "4"),
+    ("resume", "--crash-after", "5"),
+    ("recover", "--encoder", "200"),
+  )
+
+  between = each(" ", "=")
+  with_pass(() => {
+    files = journal_files()
+    expect run_command("az {command} {option} {value} {option}{between}{value}")
+      == failed(2, "{option} was given twice (see --help)")
+    expect journal_files() == files and true_position() == 20
+  })
+}
+
+test "only --via may be given twice, and a typo in home stops the next move" with scenarios {
+  scenarios.run(main, autostart: false, () => {
+    expect run_command("{init} --tolerance 10").exit_code == 0
+    expect run_command("az limits --min -200 --min 0")
+      == failed(2, "--min was given twice (see --help)")
+    expect run_command("az home -360") == printed("position -360 (turn -1, encoder 0)")
+    expect run_command("az move -300 --via -400 --via -400")
+      == printed("position -300 (turn -1, encoder 60)")
+    expect run_command("az home 6O").exit_code == 2 and run_command("az move 540").exit_code == 3
+  })
+}
