@@ -128,7 +128,7 @@ data Failure { exit: Exit, message: Text }
 data NotAPosition {}
 
 fn main() -> u8 {
-  options = cli.read<Options>("axis") catch e { return cli.report(e) }
+  options = cli.read<Options>("axis", reject_repeats: true) catch e { return cli.report(e) }
   run(options.folder.path(), options.command) catch failure {
     return io.report(failure.exit.code, "axis: {system.unquoted_line(failure.message)}")
   }
