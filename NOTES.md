@@ -2,10 +2,10 @@
 
 ## Open questions about the spec
 
-- Should new limits that cut off the rest of an unfinished pass drop that pass? The ticket for
-  `limits` doesn't mention passes. Setting such limits would break rule 4, 8 or 9, so for now the
-  change is refused, with exit 1, until the pass is finished or dropped. A `move` to where the mount
-  stands drops it.
+- Should a damaged journal stay damaged if only its count is moved aside? The ticket says that it
+  takes all three files, but also that a journal with no count opens, and the two look alike. For
+  now it opens with its log's limits, which may be old ones, and needs homing. If the logs have no
+  entries, it looks like an `init` that stopped, so `init` succeeds.
 
 ## Rules that must always hold
 
@@ -32,7 +32,8 @@
 12. A crash or a disk failure during a change leaves the old pair of limits or the new pair, never
     one of each.
 13. `limits` never moves the mount.
-14. A journal that has lost its count, or a counted entry, never moves the mount without a new homing.
+14. A journal that has lost its count, or a counted entry, never moves the mount without a new
+    homing.
 
 ## Other rules
 
@@ -60,7 +61,8 @@
   message says that the mount now needs homing, as a refusal's does.
 - The arguments of `home` are all that follows that word, and a `--help` or `-h` among them asks for
   help. A mistake before it, or in the word itself, isn't a `home`, and changes nothing. If there's
-  no journal, or it fails or is damaged, that's reported in place of a bad argument.
+  no journal, or it fails or is damaged, that's reported in place of a bad argument. `home` has no
+  options, so any other that it's given, once or twice, is a bad argument.
 - A `home` only says that the mount needs homing once it has journaled that itself. So it's exit 4
   on a full disk, even if the position was already unknown.
 - After a crash or a disk failure, the log has to be copied before it's sure to outlast a power cut.
@@ -85,6 +87,8 @@
 - A bearing in FILE is from 0 to a count short of a turn, as for `point`. Blank lines count toward a
   line's number, tabs count as spaces, and a byte-order mark makes line 1 bad. A bad FILE or
   `--until` is reported ahead of the limits.
+- Limits that would cut off the rest of an unfinished pass are refused, with exit 1, until the pass
+  is finished or dropped. A `move` to where the mount stands drops it.
 - Only the bearings that a pass has left, after the recovery, have to be inside new limits. The pass
   keeps its turn, and its line still gives its first position, even if that's now outside them.
 - A minimum above the maximum is reported ahead of the recovery. Giving the limits that are already
@@ -94,7 +98,6 @@
 - A damaged journal stops every command, `init` included, until both logs and the count are moved
   aside. That includes logs that are gone, or have fewer entries than DIR/journal.count says. The
   count leaves out `init`'s own entry, so losing just that one looks like an `init` that stopped.
-  Moving only the count aside leaves a journal with no count, or none if its logs are empty.
 - A journal with no count opens with its log's limits, but no position or pass. The first recovery,
   `home` or change of limits journals that, and writes a new count. Until then, putting the count
   back restores the position.
