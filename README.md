@@ -46,7 +46,8 @@ and clockwise is positive. With 360 counts to a turn, they're degrees:
 `--crash-after COUNTS`, and the program then dies once the mount has traveled that far.
 
 The exit code is 1 for a refusal, 2 for wrong usage, 3 if the mount needs homing, 4 if the journal
-or the drive failed, and 5 after a simulated crash.
+or the drive failed, and 5 after a simulated crash. Giving any option but `--via` twice is wrong
+usage.
 
 **Set a tolerance,** a little more than your parked mount ever drifts. It can be from 0 to a quarter
 turn. The mount then needs homing if it's found farther than that from the position that the journal
@@ -60,9 +61,16 @@ the tolerance, plus the length of any open leg, which is at most a quarter turn.
 that's a push of 350 degrees, or as little as 260 with a leg open. A backup also brings back its
 own limits and pass, so check the limits with `limits`.
 
-If `home` is refused (exit 1), or the encoder fails during it, the mount needs homing until a `home`
-succeeds. If it's wrong usage, as `home 360.0` is, or it's killed, or can't open or write the
-journal, the old position may still be in force, so run it again before you move the mount.
+If `home` is refused (exit 1), has a bad, missing or extra argument (exit 2), or the encoder fails
+during it, it says that the mount now needs homing. That lasts until a `home` succeeds, even through
+a power cut. If it's killed, or can't open or write the journal (exit 4), **the old position may
+still be in force,** so run it again before you move the mount. Asking for help changes nothing.
+
+The journal is three files in DIR: the logs journal.0 and journal.1, and journal.count, which counts
+their entries. If the count is lost, the mount needs homing, and any pass is dropped. Check the
+limits then too, since the log may have lost a change. If the logs lack entries that were counted,
+or are gone, the journal is damaged. Every command is then exit 4, even `init`, until you move all
+three files aside.
 
 **A real drive must ensure that it's standing still when the controller starts,** as the simulated
 one always is. If it went on with its leg after a crash, the next leg would start from a stale
@@ -99,7 +107,7 @@ A bearing is reached when the mount is found exactly on its position, with all e
 The pass is kept in the journal, so `resume` doesn't need the file, and never chooses the turn
 again. An unfinished pass outlasts crashes, failures of the drive or the disk, and a `move`, `point`
 or `track` that's refused for the limits. It's dropped by one of those that's accepted, even with
-nowhere to go, by a disagreement, and by any `home` that isn't wrong usage.
+nowhere to go, by a disagreement, by any `home`, and by the loss of journal.count.
 
 A build from before there were passes takes a journal that has held one for a damaged journal.
 
@@ -118,7 +126,8 @@ stays as it is. Here the mount is at 260:
 A change recovers the position first, under the old limits, and needs no homing afterward. If the
 position isn't known, the limits are just set, and the mount still needs homing. A minimum above the
 maximum is wrong usage. If a change is killed, or the journal fails, either pair of limits may be in
-force, so run `limits` to see which.
+force, so run `limits` to see which. It only prints a pair that will outlast a power cut, and is
+exit 4 while a failing disk leaves that in doubt.
 
 **A change is refused if an unfinished pass still has a bearing to reach outside the new limits.**
 Finish the pass, or drop it with a `move` to where the mount stands, and then try again. Any other
@@ -147,7 +156,8 @@ entries. Two gaps apply to every rule below:
 - `point` goes to where the mount first faces the bearing, and every leg turns the way that was
   asked for.
 - Once the journal is open, an allowed move or bearing only fails if the mount needs homing, the
-  disk, the drive or the encoder fails, or a leg ends in the wrong place.
+  disk, the drive or the encoder fails, the log can't confirm what it has, or a leg ends in the
+  wrong place.
 
 **Recovering**
 - A recovered position has the encoder's remainder, is inside the limits, and is within half a turn
@@ -166,8 +176,9 @@ entries. Two gaps apply to every rule below:
 - While the journal says that the position is unknown, recovery fails and nothing is sent. Only the
   `home` command ends that, with the position that the operator gave, and only if the encoder and
   the limits agree with it.
-- Once the journal is open, a `home` that fails leaves the position unknown, unless it fails because
-  the disk refused an entry.
+- Once the journal is open, a `home` that fails, even for a bad argument, leaves the position
+  unknown, unless it fails because the disk refused an entry. It only says that the mount needs
+  homing once the log has confirmed an entry of its own that says so.
 
 **Passes**
 - The positions that `plan` and `track` choose face the bearings, are inside the limits, and are
@@ -186,6 +197,8 @@ entries. Two gaps apply to every rule below:
   `move`, `point` or `track` that's refused for the limits.
 
 **Changing the limits**
+- `limits` only prints a pair once the log has confirmed the change, or has said that what it gave
+  back is on the disk. So does a refusal for the limits.
 - `limits` sends nothing to the drive, and with no option it journals nothing. No other command
   changes the limits, and none changes the counts per turn or the tolerance.
 - A change only succeeds once the log has confirmed one entry with both limits, each as it was given
@@ -203,18 +216,23 @@ entries. Two gaps apply to every rule below:
   pass with its progress.
 - When the journal is opened, each entry that the log gives back does to the position, the pass and
   the limits what it did when it was written. Opening fails rather than skip one that can't be read.
+- A journal with no count opens with no position and no pass. It only gets a count again by an entry
+  that says that the position is lost.
 - Each entry is counted once the log has it, and a log that has fewer entries than were counted
-  isn't opened. Keeping the count in DIR/journal.count, and counting the log's entries, are only
-  tested. **If that file is missing, the log is trusted,** even one that has lost its end. Losing an
-  entry that a crash or a disk failure left uncounted goes unnoticed too.
+  isn't opened. If any were counted, `init` doesn't start afresh, and no command says that there's
+  no journal. Keeping the count in DIR/journal.count, and counting the log's entries, are only
+  tested. Losing an entry that a crash or a disk failure left uncounted goes unnoticed.
 
 ## What's only tested
 
 - That the log library syncs an entry before it confirms it, and replays what it confirmed. This
   joins one run's proofs to the next's. It's tested with kills, power cuts, a failing disk and
   damaged bytes, in slews, recoveries and checkpoints, with a leg open and with the position lost.
-- That a log whose end is cut off or overwritten never gives a wrong position, if its count is there
-  and up to date.
+- That a log whose end is cut off or overwritten never gives a wrong position, if its count is up to
+  date or missing. That logs which are cut, zeroed or gone are called damaged by every command.
+- That a power cut doesn't undo what `home`, `limits` or a move has said, even if the disk failed in
+  that command and in the one before. That a `home` which one disk error stops leaves no new
+  position.
 - That a pass is the same after a restart. It's tested with kills, power cuts, a failing disk and
   checkpoints, and so is that losing the log's end doesn't bring back one that's over.
 - That a restart finds the limits that were printed, or one whole pair if the change was cut short.
