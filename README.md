@@ -198,7 +198,7 @@ entries. Two gaps apply to every rule below:
 
 **Changing the limits**
 - `limits` only prints a pair once the log has confirmed the change, or has said that what it gave
-  back is on the disk. So does a refusal for the limits.
+  back is on the disk. The same goes for the pair in the message that refuses a move or a pass.
 - `limits` sends nothing to the drive, and with no option it journals nothing. No other command
   changes the limits, and none changes the counts per turn or the tolerance.
 - A change only succeeds once the log has confirmed one entry with both limits, each as it was given

@@ -97,9 +97,8 @@ data NewLimits {
   max: Position?,  // set the clockwise cable wrap limit
 }
 
-// Even a wrong use of `home` has to reach the journal, and this program's limits only let it use
-// DIR if cli accepts the command line. So `home` takes any arguments, and `position_in` checks
-// them.
+// Even a wrong use of `home` has to reach the journal, and package.stet only allows DIR if cli
+// accepts the command line. So `home` takes any arguments, and `position_in` checks them.
 type HomeArguments = List<cli.AnyText>
 
 type Distance = Int where it >= 0

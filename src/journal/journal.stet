@@ -182,7 +182,7 @@ pub unique type Journal {
   folder: Path,
   log: wal.BlockingLog,
   count: Size,  // how many entries have followed the first, including any that were dropped
-  pub readonly is_count_missing: Bool,  // if so, the log may still give a position
+  pub readonly is_count_missing: Bool,  // if so, the log may not yet say `:lost`
   pub readonly axis: Axis,  // with the limits that were set last
   pub readonly latest: Entry,  // the latest that's about the position
   pub readonly pass: Pass?,  // a finished pass may stay here until the next checkpoint
@@ -266,7 +266,7 @@ pub fn open(folder: Path) -> Journal {
   claim if succeeds { Replay.add never returned false }
   claim if fails OpenError { Replay.add never returned true }
 
-  // Nor does it take a journal whose count shows entries for no journal.
+  // It never says that there's no journal if the count shows entries.
   claim if fails OpenError.not_created {
     last read_count returned counted and (counted else 0) <= 0
   }
@@ -318,8 +318,7 @@ fn Journal.of(
 
 // Whether `folder` has either file of a log. Fails if it has neither, though entries were counted.
 fn has_log(folder: Path) -> Bool {
-  // Nothing is locked yet, so this is read first, or a journal that's just starting could look
-  // lost.
+  // Nothing is locked yet, so this is read first, or a brand new journal could look lost.
   counted = read_count(folder)
   if io.exists("{folder}/{log_name}.0") or io.exists("{folder}/{log_name}.1") { return true }
 
