@@ -1,12 +1,5 @@
 # Notes
 
-## Open questions about the spec
-
-- Should a damaged journal stay damaged if only its count is moved aside? The ticket says that it
-  takes all three files, but also that a journal with no count opens, and the two look alike. For
-  now it opens with its log's limits, which may be old ones, and needs homing. If the logs have no
-  entries, it looks like an `init` that stopped, so `init` succeeds.
-
 ## Rules that must always hold
 
 1. The drive is never sent a move until that move's entry is synced to the journal.

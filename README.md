@@ -70,7 +70,8 @@ The journal is three files in DIR: the logs journal.0 and journal.1, and journal
 their entries. If the count is lost, the mount needs homing, and any pass is dropped. Check the
 limits then too, since the log may have lost a change. If the logs lack entries that were counted,
 or are gone, the journal is damaged. Every command is then exit 4, even `init`, until you move all
-three files aside.
+three files aside. A damaged journal whose count alone is moved aside can't be told from one that has
+lost its count, so it's treated as one. If its logs have no entries, `init` then succeeds.
 
 **A real drive must ensure that it's standing still when the controller starts,** as the simulated
 one always is. If it went on with its leg after a crash, the next leg would start from a stale
