@@ -6,6 +6,7 @@ import axis/course
 import axis/pass { Pass, advances, continues }
 import axis/slew { Leg, Way }
 import journal/journal { Entry, Journal, is_in_step }
+import ./loss
 
 pub port Drive {
   // Returns the angle within one turn.
@@ -166,23 +167,21 @@ pub fn locate(edit journal: Journal) -> Position {
 
   claim if succeeds { journal.pass == old journal.pass }
 
-  // This keeps the mount in need of homing even if someone puts a count back.
-  if journal.is_count_missing {
-    journal.append(:lost) catch _ {}
+  expected = journal.latest.expected() else {
+    loss.record_if_unwritten(edit journal) catch _ {}  // The mount needs homing either way.
+    fail NeedsHoming.not_homed
   }
 
-  expected = journal.latest.expected() else fail NeedsHoming.not_homed
   reading = read_encoder(journal.axis)
   if journal.axis.unwrap(expected, reading) is some(position)
       and journal.latest.tolerates(journal.axis, position) {
     return position
   }
 
-  journal.append(:lost) catch _ { fail NeedsHoming.disagreement(expected, reading, false) }
+  loss.give_up_position(edit journal) catch _ {
+    fail NeedsHoming.disagreement(expected, reading, false)
+  }
 
-  // The log drops a damaged last record, so a second copy keeps that from undoing the first. If
-  // this one fails, the disagreement is still journaled.
-  journal.append(:lost) catch _ {}
   fail NeedsHoming.disagreement(expected, reading, true)
 }
 
@@ -226,21 +225,25 @@ pub fn home(edit journal: Journal, position: Int) {
 
   claim journal.pass is none or Journal.append failed _
 
-  is_giving_up = journal.latest.expected() is not none or journal.is_count_missing
-  if is_giving_up { journal.append(:lost) }
-
-  // The log drops a damaged last record, so either way a second entry follows that one.
-  check_home(journal.axis, position) catch refusal {
-    // Only an entry of this command's own is sure to be on the disk.
-    journal.append(:lost) catch e {
-      if not is_giving_up { fail e }
+  if journal.may_hold_position() {
+    // The log may drop its last record, so a second copy or the new position follows this entry.
+    loss.record(edit journal)
+    check_home(journal.axis, position) catch refusal {
+      loss.add_second_copy(edit journal)
+      fail refusal
     }
-
-    fail refusal
+  } else {
+    // There's nothing to give up, but a refusal says that the mount needs homing, and has to last.
+    check_home(journal.axis, position) catch refusal {
+      loss.record(edit journal)
+      fail refusal
+    }
   }
 
   journal.append(:homed(position)) catch failure {
-    journal.append(:lost) catch _ {}  // The log may have the position, though it wasn't counted.
+    // The log may have the position, though it wasn't counted. If that can't be taken back, the
+    // operator is still told that the journal failed.
+    loss.record(edit journal) catch _ {}
     fail failure
   }
 }
@@ -249,16 +252,6 @@ fn check_home(axis: Axis, position: Int) {
   if not axis.allows(position) { fail slew.OutsideLimits.target(position) }
   reading = read_encoder(axis)
   if axis.reading_at(position) != reading { fail WrongHome { position, reading } }
-}
-
-// Makes the mount need homing, and drops any pass, without reading the encoder.
-pub fn give_up_position(edit journal: Journal) {
-  claim never uses Drive
-  claim before Journal.append(_, entry) { entry is :lost }
-  claim if succeeds { journal.latest is :lost and journal.pass is none }
-
-  journal.append(:lost)
-  journal.append(:lost) catch _ {}  // This is a second copy, as in `locate`.
 }
 
 // Changes the cable wrap limits. One that's none stays as it is.
@@ -337,9 +330,10 @@ pub fn set_limits(edit journal: Journal, new_min: Position?, new_max: Position?)
     if journal.pass is some(pass) and not pass.fits(axis) {
       fail BadLimits.pass_outside(limits, position)
     }
+  } else {
+    loss.record_if_unwritten(edit journal)  // The change's count would vouch for the whole log.
   }
 
-  if journal.is_count_missing { journal.append(:lost) }
   journal.append(:limits_set(limits))
 }
 

@@ -13,6 +13,7 @@ import ./bearing_file { BadFile, max_bearings }
 import ./controller {
   BadLimits, Drive, DriveFault, NeedsHoming, NoPass, NotABearing, PastEndOfPass, WrongHome,
 }
+import ./loss
 import ./simulator { Mount }
 
 // Each slew starts where the mount was just found, and none follows a recovery that failed.
@@ -29,10 +30,10 @@ claim never uses Journal.append except [
   controller.recover,
   controller.locate,
   controller.home,
-  controller.give_up_position,
   controller.set_limits,
   controller.track,
   controller.drop_pass,
+  loss.give_up_position,
 ]
 
 claim never uses controller.home except [perform]
@@ -269,7 +270,7 @@ fn perform(edit log: Journal, folder: Path, command: Command) {
     :init(_) => Console.print("journal started; home the mount before moving it")
     :home(arguments) => {
       position = position_in(arguments) else {
-        controller.give_up_position(edit log)
+        loss.give_up_position(edit log)
         fail NotAPosition {}
       }
 

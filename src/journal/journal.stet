@@ -192,6 +192,11 @@ pub unique type Journal {
 
 pub fn Journal.has_unfinished_pass(self) -> Bool { @pass is some(pass) and not pass.is_finished() }
 
+// Whether the log has a position, or would give one if its count were put back.
+pub fn Journal.may_hold_position(self) -> Bool {
+  @latest.expected() is not none or @is_count_missing
+}
+
 // Whether the entries that were replayed will outlast a power cut. One whose sync failed still
 // reads back, so the log copies itself after a failure or a crash, and takes no entry until it has.
 pub fn Journal.is_durable(self) -> Bool {
