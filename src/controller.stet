@@ -6,6 +6,7 @@ import axis/course
 import axis/pass { Pass, advances, continues }
 import axis/slew { Leg, Way }
 import journal/journal { Entry, Journal, is_in_step }
+import journal/whereabouts { Whereabouts, covers, is_within, says_at }
 import ./loss
 
 pub port Drive {
@@ -63,26 +64,31 @@ spec fn encoder_shows(axis: Axis, position: Int) -> Bool {
 pub fn recover(edit journal: Journal) -> Position {
   claim journal.axis == old journal.axis
   claim if succeeds {
-    (old journal.latest).expected() is some(expected)
+    old journal.latest is some(known)
       and last Drive.read_encoder returned :reads(reading)
-      and journal.axis.agrees(result, expected, reading)
+      and journal.axis.agrees(result, known.expected(), reading)
   }
 
   claim if succeeds {
-    journal.latest.says_at(result) and journal.axis.allows(result)
+    says_at(journal.latest, result) and journal.axis.allows(result)
   }
 
   claim if succeeds and journal.axis.tolerance is some(tolerance) {
-    (old journal.latest).is_within(tolerance, result)
+    is_within(old journal.latest, tolerance, result)
   }
 
   // With a tolerance, the mount is found truly or not at all, unless it's nearly a whole turn away.
   claim if succeeds and journal.axis.tolerance is some(tolerance) {
-    open_leg = if old journal.latest is :started(leg, _) { (leg.to - leg.from).abs() } else { 0 }
+    open_leg = if old journal.latest is some(:on_leg(leg, _)) {
+      (leg.to - leg.from).abs()
+    } else {
+      0
+    }
+
     safe_distance = journal.axis.counts_per_turn - tolerance - open_leg - 1
     every truth: Position {
       if encoder_shows(journal.axis, truth)
-          and (old journal.latest).is_within(safe_distance, truth) {
+          and is_within(old journal.latest, safe_distance, truth) {
         result == truth
       }
     }
@@ -90,7 +96,7 @@ pub fn recover(edit journal: Journal) -> Position {
 
   // Wherever a crash left the mount, it's found there. Only a failing disk can prevent that.
   claim every stop: Position {
-    if (old journal.latest).covers(journal.axis, stop) and encoder_shows(journal.axis, stop) {
+    if covers(old journal.latest, journal.axis, stop) and encoder_shows(journal.axis, stop) {
       if succeeds { result == stop } else { fails error.Error and Journal.append failed _ }
     }
   }
@@ -98,15 +104,15 @@ pub fn recover(edit journal: Journal) -> Position {
   // That stays so after a crash or a failure in the recovery itself.
   claim before Journal.append(_, entry) {
     every stop: Position {
-      if (old journal).latest.covers((old journal).axis, stop)
+      if covers((old journal).latest, (old journal).axis, stop)
           and encoder_shows((old journal).axis, stop) {
-        entry.covers((old journal).axis, stop)
+        covers(entry.whereabouts(), (old journal).axis, stop)
       }
     }
   }
 
   // Only homing can make a lost position known again.
-  claim if (old journal.latest).expected() is none {
+  claim if old journal.latest is none {
     fails NeedsHoming.not_homed and journal.latest == old journal.latest
   }
 
@@ -114,11 +120,11 @@ pub fn recover(edit journal: Journal) -> Position {
 
   // A reading is a disagreement just when it fits no allowed position, or two, or one that's beyond
   // the tolerance.
-  claim if (old journal.latest).expected() is some(expected)
+  claim if old journal.latest is some(known)
       and last Drive.read_encoder returned :reads(reading)
       and journal.axis.is_reading(reading) {
-    if journal.axis.unwrap(expected, reading) is some(found)
-        and (old journal.latest).tolerates(journal.axis, found) {
+    if journal.axis.unwrap(known.expected(), reading) is some(found)
+        and known.tolerates(journal.axis, found) {
       never fails NeedsHoming.disagreement(_, _, _)
     } else {
       fails NeedsHoming.disagreement(_, _, _)
@@ -126,7 +132,7 @@ pub fn recover(edit journal: Journal) -> Position {
   }
 
   // So a mount that has drifted is found too, if its reading fits.
-  claim if fails and (old journal.latest).expected() is not none {
+  claim if fails and old journal.latest is not none {
     Journal.append failed _
       or last Drive.read_encoder returned answer
         and not (answer is :reads(reading) and journal.axis.is_reading(reading))
@@ -136,7 +142,7 @@ pub fn recover(edit journal: Journal) -> Position {
   // A disagreement goes unjournaled only if the disk refuses that very entry.
   claim if fails NeedsHoming.disagreement(_, _, is_journaled) {
     if is_journaled {
-      journal.latest is :lost and any Journal.append(_, entry) returned _ { entry is :lost }
+      journal.latest is none and any Journal.append(_, entry) returned _ { entry is :lost }
     } else {
       any Journal.append(_, entry) failed _ { entry is :lost }
     }
@@ -144,7 +150,7 @@ pub fn recover(edit journal: Journal) -> Position {
 
   // Every recovery counts toward a pass, and only a disagreement drops one.
   claim if succeeds { advances(old journal.pass, result, journal.pass) }
-  claim if fails { journal.pass == old journal.pass or journal.latest is :lost }
+  claim if fails { journal.pass == old journal.pass or journal.latest is none }
 
   position = locate(edit journal)
   if entry_for(position, journal.latest) is some(entry) { journal.append(entry) }
@@ -155,26 +161,23 @@ pub fn recover(edit journal: Journal) -> Position {
 pub fn locate(edit journal: Journal) -> Position {
   claim journal.axis == old journal.axis
   claim if succeeds {
-    (old journal.latest).expected() is some(expected)
+    old journal.latest is some(known)
       and last Drive.read_encoder returned :reads(reading)
-      and journal.axis.agrees(result, expected, reading)
+      and journal.axis.agrees(result, known.expected(), reading)
       and Journal.append never called
   }
 
   claim if succeeds and journal.axis.tolerance is some(tolerance) {
-    (old journal.latest).is_within(tolerance, result)
+    is_within(old journal.latest, tolerance, result)
   }
 
   claim if succeeds { journal.pass == old journal.pass }
 
-  expected = journal.latest.expected() else {
-    loss.record_if_unwritten(edit journal) catch _ {}  // The mount needs homing either way.
-    fail NeedsHoming.not_homed
-  }
-
+  known = last_known(edit journal)
+  expected = known.expected()
   reading = read_encoder(journal.axis)
   if journal.axis.unwrap(expected, reading) is some(position)
-      and journal.latest.tolerates(journal.axis, position) {
+      and known.tolerates(journal.axis, position) {
     return position
   }
 
@@ -185,20 +188,30 @@ pub fn locate(edit journal: Journal) -> Position {
   fail NeedsHoming.disagreement(expected, reading, true)
 }
 
-// Returns the entry that records finding the mount at `position`, or none if `latest` says so.
-fn entry_for(position: Position, latest: Entry) -> Entry? {
-  if latest is :started(leg, _) {
-    return if position == leg.to { :completed(position) } else { :recovered(position) }
-  }
+// Returns where the journal has the mount, or fails if it needs homing.
+pub fn last_known(edit journal: Journal) -> Whereabouts {
+  claim before Journal.append(_, entry) { entry is :lost and (old journal).latest is none }
 
-  if latest.expected() == position { none } else { :recovered(position) }
+  journal.latest else {
+    loss.record_if_unwritten(edit journal) catch _ {}  // The mount needs homing either way.
+    fail NeedsHoming.not_homed
+  }
+}
+
+// Returns the entry that records finding the mount at `position`, or none if `latest` says so.
+fn entry_for(position: Position, latest: Whereabouts?) -> Entry? {
+  match latest {
+    some(:standing(at, _)) if at == position => none
+    some(:on_leg(leg, _)) if leg.to == position => :completed(position)
+    else => :recovered(position)
+  }
 }
 
 // Takes an operator's word for the whole turns, if the limits and the encoder allow `position`.
 // Whether or not they do, the old position is given up.
 pub fn home(edit journal: Journal, position: Int) {
   claim if succeeds {
-    journal.latest.says_at(position)
+    says_at(journal.latest, position)
       and journal.axis.allows(position)
       and last Drive.read_encoder returned :reads(reading)
       and journal.axis.reading_at(position) == reading
@@ -206,14 +219,13 @@ pub fn home(edit journal: Journal, position: Int) {
 
   // The old position goes first, so a crash while waiting for the encoder can't leave it in force.
   claim before Drive.read_encoder {
-    (old journal).latest.expected() is none
-      or last Journal.append(_, entry) returned _ and entry is :lost
+    (old journal).latest is none or last Journal.append(_, entry) returned _ and entry is :lost
   }
 
   // A position that's refused is never journaled, and one that fits is never refused.
   claim before Journal.append(_, entry) {
     entry is :lost
-      or entry.says_at(position)
+      or says_at(entry.whereabouts(), position)
         and (old journal).axis.allows(position)
         and encoder_shows((old journal).axis, position)
         and Drive.read_encoder called
@@ -258,7 +270,7 @@ fn check_home(axis: Axis, position: Int) {
 pub fn set_limits(edit journal: Journal, new_min: Position?, new_max: Position?) {
   spec low = new_min else (old journal).axis.min
   spec high = new_max else (old journal).axis.max
-  spec was_known = (old journal).latest.expected() is not none
+  spec was_known = (old journal).latest is not none
 
   claim never uses Drive.send
 
@@ -296,13 +308,13 @@ pub fn set_limits(edit journal: Journal, new_min: Position?, new_max: Position?)
 
   // A mount that was homed stays so, inside the limits, and one that wasn't still needs homing.
   claim if succeeds and was_known {
-    last recover returned found and journal.latest.covers(journal.axis, found)
+    last recover returned found and covers(journal.latest, journal.axis, found)
   }
 
   claim if not was_known { journal.latest == old journal.latest }
 
   // No pass is given up, or left with a bearing that it can't go to.
-  claim continues(old journal.pass, journal.pass) or fails and journal.latest is :lost
+  claim continues(old journal.pass, journal.pass) or fails and journal.latest is none
   claim if journal.pass is some(pass) {
     every i in pass.reached..pass.positions.size { journal.axis.allows(pass.positions[i]) }
   }
@@ -321,7 +333,7 @@ pub fn set_limits(edit journal: Journal, new_min: Position?, new_max: Position?)
   if min > max { fail BadLimits.crossed(min, max) }
 
   limits = Limits { min, max }
-  if journal.latest.expected() is not none {
+  if journal.latest is not none {
     position = recover(edit journal)
     axis = journal.axis.with_limits(limits)
     if not axis.allows(position) { fail BadLimits.mount_outside(limits, position) }
@@ -343,7 +355,7 @@ pub fn move(edit journal: Journal, waypoints: [Int], target: Int) {
   claim before Drive.send(_) {
     (old journal).axis.allows(target)
       and waypoints.all(waypoint => (old journal).axis.allows(waypoint))
-      and (old journal).latest.expected() is not none
+      and (old journal).latest is not none
       and recover never failed
   }
 
@@ -360,7 +372,7 @@ pub fn move(edit journal: Journal, waypoints: [Int], target: Int) {
   claim if succeeds {
     slew_to.calls.size == waypoints.size + 1
       and slew_to never failed
-      and journal.latest.says_at(target)
+      and says_at(journal.latest, target)
   }
 
   // An allowed move is never refused. It only fails if the recovery, the disk or a slew does.
@@ -379,7 +391,7 @@ pub fn move(edit journal: Journal, waypoints: [Int], target: Int) {
   var position = recover(edit journal)
   drop_pass(edit journal)
   for index, stop in stops {
-    invariant last recover returned position and journal.latest.says_at(position)
+    invariant last recover returned position and says_at(journal.latest, position)
     invariant slew_to.calls.size == index and slew_to never failed and recover never failed
     invariant journal.axis == old journal.axis and journal.axis.allows(position)
     invariant not journal.has_unfinished_pass()
@@ -393,7 +405,7 @@ pub fn move(edit journal: Journal, waypoints: [Int], target: Int) {
 
 // Slews straight from `from`, where the mount was just found, to `stop`, on the way to `target`.
 fn slew_to(edit journal: Journal, from: Position, stop: Position, target: Position) {
-  proved require journal.latest.says_at(from)
+  proved require says_at(journal.latest, from)
   proved require journal.axis.allows(from) and journal.axis.allows(stop)
 
   claim journal.axis == old journal.axis
@@ -439,7 +451,7 @@ fn slew_to(edit journal: Journal, from: Position, stop: Position, target: Positi
     last Drive.send(leg) returned :stopped and leg.to == stop and last recover returned stop
   }
 
-  claim if succeeds { journal.latest.says_at(stop) and recover never failed }
+  claim if succeeds { says_at(journal.latest, stop) and recover never failed }
 
   // It only gives up if the disk or the drive fails, or the mount isn't where it was sent.
   claim if fails {
@@ -455,7 +467,7 @@ fn slew_to(edit journal: Journal, from: Position, stop: Position, target: Positi
 
   // A pass outlasts any failure but a disagreement. If `stop` is its next position, then arriving
   // reaches that bearing and its repeats, and no other is reached on the way.
-  claim continues(old journal.pass, journal.pass) or fails and journal.latest is :lost
+  claim continues(old journal.pass, journal.pass) or fails and journal.latest is none
   claim if succeeds and old journal.pass is some(pass) and pass.is_next(stop) {
     advances(pass, stop, journal.pass)
   }
@@ -467,7 +479,7 @@ fn slew_to(edit journal: Journal, from: Position, stop: Position, target: Positi
       advances(pass, position, journal.pass)
     }
 
-    invariant journal.axis == old journal.axis and journal.latest.says_at(position)
+    invariant journal.axis == old journal.axis and says_at(journal.latest, position)
     invariant recover never failed and Leg { from, to: stop }.passes(position)
     invariant if Drive.send called {
       last Drive.send(previous) returned :stopped
@@ -501,7 +513,7 @@ pub fn point(edit journal: Journal, bearing: Int, way: Way) -> Position {
   claim if succeeds {
     last slew_to(_, _, stop) returned _
       and stop == result
-      and journal.latest.says_at(result)
+      and says_at(journal.latest, result)
       and journal.axis.reading_at(result) == bearing
   }
 
@@ -534,7 +546,7 @@ pub fn point(edit journal: Journal, bearing: Int, way: Way) -> Position {
 
 // Gives up any unfinished pass, since the mount has been told to go somewhere else.
 fn drop_pass(edit journal: Journal) {
-  proved require journal.latest is :homed(_) | :completed(_) | :recovered(_)
+  proved require journal.latest is some(:standing(_, _))
 
   claim journal.axis == old journal.axis and journal.latest == old journal.latest
   claim if succeeds {
@@ -561,14 +573,14 @@ pub fn plan(edit journal: Journal, bearings: [Int]) -> (Position, List<Position>
   claim never uses Drive.send
   claim never uses Journal.append except [recover]
   claim journal.axis == old journal.axis
-  claim continues(old journal.pass, journal.pass) or fails and journal.latest is :lost
+  claim continues(old journal.pass, journal.pass) or fails and journal.latest is none
 
   claim if succeeds {
     last recover returned found and found == result.0 and recover never failed
   }
 
   claim if succeeds {
-    journal.latest.says_at(result.0) and journal.axis.allows(result.0)
+    says_at(journal.latest, result.0) and journal.axis.allows(result.0)
   }
 
   claim if succeeds { course.follows(journal.axis, bearings, result.1) }
@@ -615,7 +627,7 @@ pub fn track(edit journal: Journal, bearings: [Int], until: Int?) -> Position {
   }
 
   claim if plan failed _ {
-    continues(old journal.pass, journal.pass) or journal.latest is :lost
+    continues(old journal.pass, journal.pass) or journal.latest is none
   }
 
   goal = bearings_to_reach(until, bearings.size)
@@ -646,7 +658,7 @@ pub fn resume(edit journal: Journal, until: Int?) -> Position {
     }
   }
 
-  claim continues(old journal.pass, journal.pass) or fails and journal.latest is :lost
+  claim continues(old journal.pass, journal.pass) or fails and journal.latest is none
 
   // This comes first, since the recovery may finish the pass, and wrong usage changes nothing.
   goal = if journal.pass is some(pass) and not pass.is_finished() {
@@ -669,12 +681,12 @@ fn bearings_to_reach(until: Int?, bearing_count: Int) -> Int {
 // Slews from `from`, where the mount was just found, to each position that the journal's pass has
 // left, until `goal` bearings are reached. Returns the new position.
 fn follow(edit journal: Journal, from: Position, goal: Int) -> Position {
-  proved require journal.latest.says_at(from) and journal.axis.allows(from)
+  proved require says_at(journal.latest, from) and journal.axis.allows(from)
   proved require journal.pass is some(pass) and goal <= pass.positions.size
 
   claim never uses Journal.append except [slew_to]
   claim never uses Drive.send except [slew_to]
-  claim continues(old journal.pass, journal.pass) or fails and journal.latest is :lost
+  claim continues(old journal.pass, journal.pass) or fails and journal.latest is none
 
   // Each slew is a move to the first bearing that isn't reached, at the position first chosen.
   claim before slew_to(log, _, stop, target) {
@@ -689,7 +701,7 @@ fn follow(edit journal: Journal, from: Position, goal: Int) -> Position {
   // It stops for nothing but a slew that fails, and passes over no bearing.
   claim if fails { slew_to failed _ }
   claim if succeeds {
-    journal.latest.says_at(result) and journal.pass is some(pass) and pass.reached >= goal
+    says_at(journal.latest, result) and journal.pass is some(pass) and pass.reached >= goal
   }
 
   claim if succeeds and old journal.pass is some(was) and journal.pass is some(now) {
@@ -700,7 +712,7 @@ fn follow(edit journal: Journal, from: Position, goal: Int) -> Position {
 
   var position = from
   while journal.pass is some(pass) and pass.reached < goal {
-    invariant journal.latest.says_at(position) and journal.axis.allows(position)
+    invariant says_at(journal.latest, position) and journal.axis.allows(position)
     invariant continues(old journal.pass, journal.pass) and slew_to never failed
 
     stop = pass.positions[pass.reached]
@@ -714,7 +726,7 @@ fn follow(edit journal: Journal, from: Position, goal: Int) -> Position {
 // Journals the leg, and then sends it. After a failure the leg stays open in the journal, just as
 // it does after a crash.
 fn send(edit journal: Journal, leg: Leg, target: Position) {
-  proved require journal.latest.says_at(leg.from) and leg.is_safe(journal.axis)
+  proved require says_at(journal.latest, leg.from) and leg.is_safe(journal.axis)
 
   claim before Journal.append(_, entry) { entry == :started(leg, target) }
 

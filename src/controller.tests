@@ -55,13 +55,13 @@ test "a refused homing is journaled even if its second copy can't be" {
   var log = homed_at(400)
   Disk.syncs_before_failure = syncs_per_entry
   expect home(edit log, 760) fails slew.OutsideLimits.target(760)
-  expect log.latest == :lost
+  expect log.latest is none
 }
 
 test "a mount that hasn't moved adds nothing to the journal" {
   var log = homed_at(400)
   expect recover(edit log) == 400
-  expect log.latest == :homed(400)
+  expect log.latest == :standing(400, :homed)
 }
 
 test "drifts that add up to over a turn are followed" {
@@ -99,7 +99,7 @@ test "an unfinished leg is closed where the mount stopped" {
   stop = each(300, 345, 389, 390)
   Drive.position = stop
   expect recover(edit log) == stop
-  expect log.latest == if stop == 390 { Entry.completed(390) } else { Entry.recovered(stop) }
+  expect log.latest == :standing(stop, if stop == 390 { :completed } else { :recovered })
 }
 
 test "a disagreement lasts until homing, even if the encoder comes back" {
@@ -125,14 +125,14 @@ test "a disagreement is journaled even if its second copy can't be" {
   Drive.position = 180
   Disk.syncs_before_failure = syncs_per_entry
   expect recover(edit log) fails NeedsHoming.disagreement(0, 180, true)
-  expect log.latest == :lost
+  expect log.latest is none
 }
 
 test "a faulty encoder changes nothing" {
   var log = homed_at(400)
   Drive.read_encoder.answer_next(each(:reads(360), :reads(-1), :failed("no signal"), :timed_out))
   expect recover(edit log) fails DriveFault
-  expect log.latest == :homed(400)
+  expect log.latest == :standing(400, :homed)
 }
 
 fn leg_ends() -> List<Int> { Drive.send.calls.map(call => call.args.leg.to) }
@@ -141,7 +141,7 @@ test "a move goes through its waypoints in quarter turns" {
   var log = homed_at(0)
   move(edit log, [200, 200], 100)
   expect leg_ends() == [90, 180, 200, 110, 100]
-  expect Drive.position == 100 and log.latest == :completed(100)
+  expect Drive.position == 100 and log.latest == :standing(100, :completed)
 }
 
 type Allowed = Int where -540 <= it <= 540
@@ -221,7 +221,7 @@ test "a route that leaves the limits sends nothing, not even its allowed part" {
   expect move(edit log, [], 541) fails slew.OutsideLimits.target(541)
   expect move(edit log, [100, -541], 0) fails slew.OutsideLimits.path(-541)
   expect Drive.send never called
-  expect log.latest == :homed(0)
+  expect log.latest == :standing(0, :homed)
 }
 
 test "a mount that needs homing isn't moved" {
@@ -236,14 +236,14 @@ test "a jam ends the move, and the position is still known" {
   var log = homed_at(0)
   Drive.jams_at = 100
   expect move(edit log, [], 500) fails DriveFault.missed(Leg { from: 90, to: 180 }, 100)
-  expect leg_ends() == [90, 180] and log.latest == :recovered(100)
+  expect leg_ends() == [90, 180] and log.latest == :standing(100, :recovered)
 }
 
 test "a jam is accepted anywhere on its leg, whatever the tolerance" {
   var log = homed_at(0, tolerance: 0)
   Drive.jams_at = 100
   expect move(edit log, [], 500) fails DriveFault.missed(Leg { from: 90, to: 180 }, 100)
-  expect log.latest == :recovered(100)
+  expect log.latest == :standing(100, :recovered)
 }
 
 test "a leg that ends too far off is a disagreement, and one that doesn't only ends the move" {
@@ -252,10 +252,10 @@ test "a leg that ends too far off is a disagreement, and one that doesn't only e
   for reading in [0, end.floor_mod(360)] { Drive.read_encoder.answer_next(:reads(reading)) }
   if end is -10 | 100 {
     expect move(edit log, [], 500) fails DriveFault.missed(Leg { from: 0, to: 90 }, end)
-    expect log.latest == :recovered(end)
+    expect log.latest == :standing(end, :recovered)
   } else {
     expect move(edit log, [], 500) fails NeedsHoming.disagreement(45, end.floor_mod(360), true)
-    expect log.latest == :lost
+    expect log.latest is none
   }
 
   expect leg_ends() == [90]

@@ -20,7 +20,9 @@ pub fn add_second_copy(edit journal: Journal) {
 pub fn give_up_position(edit journal: Journal) {
   claim never uses Drive
   claim before Journal.append(_, entry) { entry is :lost }
-  claim if succeeds { journal.latest is :lost and journal.pass is none }
+  claim if succeeds {
+    Journal.append returned _ and journal.latest is none and journal.pass is none
+  }
 
   record(edit journal)
   add_second_copy(edit journal)
@@ -29,7 +31,7 @@ pub fn give_up_position(edit journal: Journal) {
 // Brings the log into line with a journal whose position is unknown, or fails. A log that has lost
 // its count still holds its last position, which would come back along with a count.
 pub fn record_if_unwritten(edit journal: Journal) {
-  proved require journal.latest.expected() is none
+  proved require journal.latest is none
 
   if journal.may_hold_position() { record(edit journal) }
 }

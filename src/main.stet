@@ -9,6 +9,7 @@ import system
 import axis/axis { Axis, CountsPerTurn, Position, is_tolerance }
 import axis/slew { OutsideLimits, Way }
 import journal/journal { Journal, OpenError }
+import journal/whereabouts { Whereabouts, says_at }
 import ./bearing_file { BadFile, max_bearings }
 import ./controller {
   BadLimits, Drive, DriveFault, NeedsHoming, NoPass, NotABearing, PastEndOfPass, WrongHome,
@@ -29,6 +30,7 @@ claim never uses Journal.append except [
   controller.slew_to,
   controller.recover,
   controller.locate,
+  controller.last_known,
   controller.home,
   controller.set_limits,
   controller.track,
@@ -250,9 +252,9 @@ fn perform(edit log: Journal, folder: Path, command: Command) {
   // After any use of `home`, the old position is gone, unless the disk refuses to say so.
   claim if command is :home(arguments) {
     if succeeds {
-      arguments is [word] and word.text().to_int() is some(given) and log.latest.says_at(given)
+      arguments is [word] and word.text().to_int() is some(given) and says_at(log.latest, given)
     } else {
-      if fails error.Error { Journal.append failed _ } else { log.latest.expected() is none }
+      if fails error.Error { Journal.append failed _ } else { log.latest is none }
     }
   }
 
@@ -317,7 +319,7 @@ fn perform(edit log: Journal, folder: Path, command: Command) {
       Console.print("the mount is really at {position}")
     }
     :recover(recover) => {
-      found = log.latest
+      found = controller.last_known(edit log)
       position = if recover.encoder is none {
         controller.recover(edit log)
       } else {
@@ -354,16 +356,12 @@ fn describe_ends(positions: [Position]) -> Text {
   "from {positions[0]} to {positions[positions.size - 1]}"
 }
 
-fn describe(entry: journal.Entry) -> Text {
-  match entry {
-    :configured(_) => "is new"
-    :dropped(_) => "ends in a checkpoint"
-    :homed(at) => "ends with homing at {at}"
-    :started(leg, target) => "ends in a leg from {leg.from} to {leg.to}, of a move to {target}"
-    :completed(at) => "ends with a leg completed at {at}"
-    :recovered(at) => "ends with a recovery at {at}"
-    :lost => "ends with the position lost"
-    :pass_started(_) | :pass_dropped | :limits_set(_) => panic("it's about the position")
+fn describe(latest: Whereabouts) -> Text {
+  match latest {
+    :standing(at, :homed) => "ends with homing at {at}"
+    :standing(at, :completed) => "ends with a leg completed at {at}"
+    :standing(at, :recovered) => "ends with a recovery at {at}"
+    :on_leg(leg, target) => "ends in a leg from {leg.from} to {leg.to}, of a move to {target}"
   }
 }
 

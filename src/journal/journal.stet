@@ -12,6 +12,7 @@ import axis/axis { Axis, Limits, Position }
 import axis/pass { Pass, advances }
 import axis/slew { Leg }
 import server/wal
+import ./whereabouts { Whereabouts, says_at }
 
 // Each entry that's about the position says all that's known of it, so only the latest of them is
 // needed to recover.
@@ -47,129 +48,109 @@ pub fn Entry.axis_after(self, axis: Axis) -> Axis {
   if self is :limits_set(limits) { axis.with_limits(limits) } else { axis }
 }
 
-// Returns where the mount should be if this is the latest entry, or none if it has to be homed.
-pub fn Entry.expected(self) -> Position? {
+// Returns where this entry has the mount, or none if it gives no position.
+pub fn Entry.whereabouts(self) -> Whereabouts? {
   claim (result is none)
     == (self is :configured(_) | :dropped(_) | :lost or not @is_about_position())
-  claim if self is :homed(at) | :completed(at) | :recovered(at) { result == at }
-  claim if self is :started(leg, _) {
-    result is some(middle) and -1 <= 2 * middle - (leg.from + leg.to) <= 1
-  }
+  claim if result is not none { Entry.saying(result) == self }
 
   match self {
-    :homed(at) | :completed(at) | :recovered(at) => at
-    :started(leg, _) => leg.middle()
+    :homed(at) => :standing(at, :homed)
+    :started(leg, target) => :on_leg(leg, target)
+    :completed(at) => :standing(at, :completed)
+    :recovered(at) => :standing(at, :recovered)
     :configured(_) | :dropped(_) | :lost | :pass_started(_) | :pass_dropped | :limits_set(_) => none
   }
 }
 
-// Whether the axis's tolerance, if it has one, lets the mount be found at `position` while this is
-// the latest entry.
-pub fn Entry.tolerates(self, axis: Axis, position: Position) -> Bool {
-  claim result == if axis.tolerance is some(counts) { @is_within(counts, position) } else { true }
+// Returns the entry that gives a journal these whereabouts, or takes them away.
+fn Entry.saying(latest: Whereabouts?) -> Entry {
+  claim if latest is none { result is :lost }
 
-  tolerance = axis.tolerance else return true
-  match self {
-    :homed(at) | :completed(at) | :recovered(at) => (position - at).abs() <= tolerance
-    :started(leg, _) => leg.distance_to(position) <= tolerance
-    :configured(_) | :dropped(_) | :lost | :pass_started(_) | :pass_dropped | :limits_set(_) =>
-      false
+  known = latest else return :lost
+  match known {
+    :standing(at, :homed) => :homed(at)
+    :standing(at, :completed) => :completed(at)
+    :standing(at, :recovered) => :recovered(at)
+    :on_leg(leg, target) => :started(leg, target)
   }
 }
 
-// Whether `position` is at most `counts` from this entry's position, or from some part of its leg.
-pub spec fn Entry.is_within(self, counts: Int, position: Int) -> Bool {
-  match self {
-    :homed(at) | :completed(at) | :recovered(at) => at - counts <= position <= at + counts
-    :started(leg, _) => min(leg.from, leg.to) - counts <= position <= max(leg.from, leg.to) + counts
-    :configured(_) | :dropped(_) | :lost | :pass_started(_) | :pass_dropped | :limits_set(_) =>
-      false
-  }
+// The whereabouts that a journal has once this entry follows `previous`.
+pub spec fn Entry.latest_after(self, previous: Whereabouts?) -> Whereabouts? {
+  if @is_about_position() { @whereabouts() } else { previous }
 }
 
-// Whether this entry has the mount standing at `position`, with no leg open.
-pub spec fn Entry.says_at(self, position: Int) -> Bool {
-  self is :homed(at) | :completed(at) | :recovered(at) and at == position
-}
-
-// Whether a crash can leave the mount at `position` while this is the latest entry, provided that
-// only the drive has turned it.
-pub spec fn Entry.covers(self, axis: Axis, position: Int) -> Bool {
-  match self {
-    :homed(at) | :completed(at) | :recovered(at) => position == at and axis.min <= at <= axis.max
-    :started(leg, _) => leg.is_safe(axis) and leg.passes(position)
-    :configured(_) | :dropped(_) | :lost | :pass_started(_) | :pass_dropped | :limits_set(_) =>
-      false
-  }
-}
-
-// Whether this entry may be appended when `previous` is the latest, and `current` is the pass.
-pub spec fn Entry.may_follow(self, previous: Entry, axis: Axis, current: Pass?) -> Bool {
+// Whether this entry may be appended when the journal has `previous`, and `current` is the pass.
+pub spec fn Entry.may_follow(self, previous: Whereabouts?, axis: Axis, current: Pass?) -> Bool {
   match self {
     :configured(_) | :dropped(_) => false
-    :homed(at) => previous is :configured(_) | :dropped(_) | :lost and axis.min <= at <= axis.max
-    :started(leg, _) => previous.says_at(leg.from) and leg.is_safe(axis)
-    :completed(at) => previous is :started(leg, _) and at == leg.to
-    :recovered(at) => previous.expected() is not none
-      and axis.min <= at <= axis.max
-      and previous.tolerates(axis, at)
+    :homed(at) => previous is none and axis.min <= at <= axis.max
+    :started(leg, _) => says_at(previous, leg.from) and leg.is_safe(axis)
+    :completed(at) => previous is some(:on_leg(leg, _)) and at == leg.to
+    :recovered(at) =>
+      previous is some(known) and axis.min <= at <= axis.max and known.tolerates(axis, at)
     :lost => true
-    :pass_started(pass) => previous is :homed(_) | :completed(_) | :recovered(_) and pass.fits(axis)
-    :pass_dropped => previous is :homed(_) | :completed(_) | :recovered(_)
+    :pass_started(pass) => previous is some(:standing(_, _)) and pass.fits(axis)
+    :pass_dropped => previous is some(:standing(_, _))
     :limits_set(limits) => match previous {
-      :homed(at) | :completed(at) | :recovered(at) => limits.min <= at <= limits.max
+      some(:standing(at, _)) => limits.min <= at <= limits.max
         and if current is some(pass) { pass.fits(axis.with_limits(limits)) }
-      else => previous is :configured(_) | :dropped(_) | :lost
+      some(:on_leg(_, _)) => false
+      none => true
     }
   }
 }
 
-// Whether this entry turns the pass `earlier` into `later`, if it comes after `previous`.
-pub spec fn Entry.turns_pass(self, previous: Entry, earlier: Pass?, later: Pass?) -> Bool {
+// Whether this entry turns the pass `earlier` into `later`, if the journal had `previous`.
+pub spec fn Entry.turns_pass(self, previous: Whereabouts?, earlier: Pass?, later: Pass?) -> Bool {
   match self {
-    :homed(at) | :completed(at) | :recovered(at) => advances(earlier, at, later)
-    :started(_, _) | :limits_set(_) => later == earlier
-    :pass_started(pass) => match previous {
-      :homed(at) | :completed(at) | :recovered(at) => advances(pass, at, later)
-      :started(_, _) => later == pass
-      else => later is none
-    }
-    :configured(_) | :dropped(_) | :lost | :pass_dropped => later is none
+    :pass_started(pass) => carries_pass(previous, pass, later)
+    :pass_dropped => later is none
+    :limits_set(_) => later == earlier
+    else => carries_pass(@whereabouts(), earlier, later)
+  }
+}
+
+// Whether the pass `earlier` becomes `later` in a journal that has `latest`.
+pub spec fn carries_pass(latest: Whereabouts?, earlier: Pass?, later: Pass?) -> Bool {
+  match latest {
+    some(:standing(at, _)) => advances(earlier, at, later)
+    some(:on_leg(_, _)) => later == earlier
+    none => later is none
   }
 }
 
 // Whether any pass has only bearings inside the limits left, has a known position to go on from,
 // and has counted the bearing that the mount is standing on.
-pub spec fn is_in_step(axis: Axis, latest: Entry, current: Pass?) -> Bool {
+pub spec fn is_in_step(axis: Axis, latest: Whereabouts?, current: Pass?) -> Bool {
   opaque
-  latest.is_about_position()
-    and if current is some(pass) {
-      axis.allows_from(pass.reached, pass.positions) and match latest {
-        :homed(at) | :completed(at) | :recovered(at) => not pass.is_next(at)
-        else => latest is :started(_, _)
-      }
-    }
+  if current is some(pass) {
+    axis.allows_from(pass.reached, pass.positions)
+      and latest is some(known)
+      and if known is :standing(at, _) { not pass.is_next(at) }
+  }
 }
 
-// Brings the latest entry and the pass up to date with `entry`, as it's appended or replayed.
+// Brings the whereabouts and the pass up to date with `entry`, as it's appended or replayed.
 //
 // A pass's progress has no entries of its own, so no crash can come between finding the mount on a
 // bearing and counting that bearing, or between losing the position and dropping the pass.
-fn apply(entry: Entry, edit latest: Entry, edit current: Pass?) {
-  claim latest == if entry.is_about_position() { entry } else { old latest }
+fn apply(entry: Entry, edit latest: Whereabouts?, edit current: Pass?) {
+  claim latest == entry.latest_after(old latest)
   claim entry.turns_pass(old latest, old current, current)
 
   match entry {
     :pass_started(pass) => current = pass
     :pass_dropped => current = none
     :limits_set(_) => return
-    else => latest = entry
+    else => latest = entry.whereabouts()
   }
 
   match latest {
-    :homed(at) | :completed(at) | :recovered(at) => if edit current is some(pass) { pass.reach(at) }
-    :started(_, _) => {}
-    else => current = none
+    some(:standing(at, _)) => if edit current is some(pass) { pass.reach(at) }
+    some(:on_leg(_, _)) => {}
+    none => current = none
   }
 }
 
@@ -184,18 +165,16 @@ pub unique type Journal {
   count: Size,  // how many entries have followed the first, including any that were dropped
   pub readonly is_count_missing: Bool,  // if so, the log may not yet say `:lost`
   pub readonly axis: Axis,  // with the limits that were set last
-  pub readonly latest: Entry,  // the latest that's about the position
+  pub readonly latest: Whereabouts?,  // none while the mount needs homing
   pub readonly pass: Pass?,  // a finished pass may stay here until the next checkpoint
 }
   claim is_in_step(@axis, @latest, @pass)
-  claim if @is_count_missing { @latest is :lost and @pass is none }
+  claim if @is_count_missing { @latest is none and @pass is none }
 
 pub fn Journal.has_unfinished_pass(self) -> Bool { @pass is some(pass) and not pass.is_finished() }
 
 // Whether the log has a position, or would give one if its count were put back.
-pub fn Journal.may_hold_position(self) -> Bool {
-  @latest.expected() is not none or @is_count_missing
-}
+pub fn Journal.may_hold_position(self) -> Bool { @latest is not none or @is_count_missing }
 
 // Whether the entries that were replayed will outlast a power cut. One whose sync failed still
 // reads back, so the log copies itself after a failure or a crash, and takes no entry until it has.
@@ -221,7 +200,7 @@ const checkpoint_bytes = 64 * 1024
 pub fn create(folder: Path, axis: Axis) -> Journal {
   claim if succeeds {
     result.axis == axis
-      and result.latest == :configured(axis)
+      and result.latest is none
       and last wal.BlockingLog.append(_, record) returned _
       and record == bytes.encode(Entry.configured(axis))
   }
@@ -237,9 +216,8 @@ pub fn create(folder: Path, axis: Axis) -> Journal {
   if replay.axis is not none { fail OpenError.already_created }
 
   save_count(folder, 0)  // This comes first, so that no crash leaves a journal without its count.
-  first = Entry.configured(axis)
-  log.append(bytes.encode(first))
-  Journal.of(folder, log, 0, false, axis, first, none)
+  log.append(bytes.encode(Entry.configured(axis)))
+  Journal.of(folder, log, 0, false, axis, none, none)
 }
 
 // Returns the journal that the log's records add up to.
@@ -249,7 +227,7 @@ pub fn open(folder: Path) -> Journal {
       and replay.axis == result.axis
       and (result.is_count_missing or replay.latest == result.latest and replay.pass == result.pass)
       and bytes.try_decode<Entry>(record) is some(entry)
-      and (not entry.is_about_position() or entry == replay.latest)
+      and (not entry.is_about_position() or entry.whereabouts() == replay.latest)
   }
 
   claim if succeeds {
@@ -289,7 +267,7 @@ pub fn open(folder: Path) -> Journal {
       and seen.latest == replay.latest
       and seen.pass == replay.pass
       and bytes.try_decode<Entry>(record) is some(entry)
-      and (not entry.is_about_position() or entry == replay.latest)
+      and (not entry.is_about_position() or entry.whereabouts() == replay.latest)
   } else {
     replay.axis is none
   }
@@ -299,7 +277,7 @@ pub fn open(folder: Path) -> Journal {
 
   axis = replay.axis else fail OpenError.not_created
   if counted is none {
-    return Journal.of(folder, log, replay.count, true, axis, :lost, none)
+    return Journal.of(folder, log, replay.count, true, axis, none, none)
   }
 
   Journal.of(folder, log, replay.count, false, axis, replay.latest, replay.pass)
@@ -311,11 +289,11 @@ fn Journal.of(
   count: Size,
   is_count_missing: Bool,
   axis: Axis,
-  latest: Entry,
+  latest: Whereabouts?,
   take pass: Pass?,
 ) -> Journal {
   proved require is_in_step(axis, latest, pass)
-  proved require if is_count_missing { latest is :lost and pass is none }
+  proved require if is_count_missing { latest is none and pass is none }
 
   log.set_checkpoint_size(checkpoint_bytes)
   Journal { folder, log, count, is_count_missing, axis, latest, pass }
@@ -367,7 +345,7 @@ pub fn Journal.append(edit self, entry: Entry) {
 
   claim @is_count_missing == (fails and old @is_count_missing)
   claim @axis == if succeeds { entry.axis_after(old @axis) } else { old @axis }
-  claim @latest == if succeeds and entry.is_about_position() { entry } else { old @latest }
+  claim @latest == if succeeds { entry.latest_after(old @latest) } else { old @latest }
   claim if succeeds { entry.turns_pass(old @latest, old @pass, @pass) } else { @pass == old @pass }
   claim if succeeds {
     last wal.BlockingLog.append(_, record) returned _ and record == bytes.encode(entry)
@@ -385,7 +363,7 @@ pub fn Journal.append(edit self, entry: Entry) {
     axis == entry.axis_after((old self).axis)
       and entry.turns_pass((old self).latest, (old self).pass, pass)
       and count == (old self).count + 1
-      and latest == if entry.is_about_position() { entry } else { (old self).latest }
+      and latest == entry.latest_after((old self).latest)
   }
 
   @log.append(bytes.encode(entry))
@@ -403,22 +381,19 @@ pub fn Journal.append(edit self, entry: Entry) {
 }
 
 // Gives `put` the records that take the place of a log of `count` entries.
-fn write_checkpoint(axis: Axis, count: Size, latest: Entry, current: Pass?, put: fn([u8])) {
+fn write_checkpoint(axis: Axis, count: Size, latest: Whereabouts?, current: Pass?, put: fn([u8])) {
   spec kept = if current is some(pass) and not pass.is_finished() { 2 } else { 1 }
-  spec is_header = latest is :configured(_) | :dropped(_)
   claim put_record.calls.size == 2 + kept
   claim before put_record(record) {
     match put_record.calls.size {
       0 => record == bytes.encode(Entry.configured(axis))
       1 => record == bytes.encode(Entry.dropped(count - kept))
-      2 => record == bytes.encode(if is_header { Entry.lost } else { latest })
+      2 => record == bytes.encode(Entry.saying(latest))
       else => current is some(pass) and record == bytes.encode(Entry.pass_started(pass))
     }
   }
 
-  // The limits can be set before any homing, and then the latest entry is one that a log may only
-  // have once.
-  var entries: List<Entry> = [if latest is :configured(_) | :dropped(_) { :lost } else { latest }]
+  var entries: List<Entry> = [Entry.saying(latest)]
   if current is some(pass) and not pass.is_finished() { entries.push(:pass_started(pass)) }
 
   put_record(bytes.encode(Entry.configured(axis)), put)
@@ -430,7 +405,7 @@ fn write_checkpoint(axis: Axis, count: Size, latest: Entry, current: Pass?, put:
 fn put_record(record: [u8], put: fn([u8])) { put(record) }
 
 // What the records of a log have said so far.
-type Replay { axis: Axis? = none, latest: Entry = :lost, pass: Pass? = none, count: Size = 0 }
+type Replay { axis: Axis? = none, latest: Whereabouts? = none, pass: Pass? = none, count: Size = 0 }
   claim if @axis is some(axis) {
     is_in_step(axis, @latest, @pass)
   } else {
@@ -443,7 +418,7 @@ fn Replay.add(edit self, record: [u8]) -> Bool {
     == (bytes.try_decode<Entry>(record) is some(entry) and entry.is_in_place(old @axis, old @pass))
   claim if result {
     bytes.try_decode<Entry>(record) is some(entry)
-      and @latest == (if entry.is_about_position() { entry } else { old @latest })
+      and @latest == entry.latest_after(old @latest)
       and entry.turns_pass(old @latest, old @pass, @pass)
       and @axis
         == if entry is :configured(axis) {

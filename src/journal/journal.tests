@@ -13,25 +13,13 @@ pub fn crash(take journal: Journal, seed: Int = 0) {
   Disk.restart(seed)
 }
 
-test "the journal expects the middle of an unfinished leg, and nothing before homing" {
-  expect Entry.started(Leg { from: 100, to: 190 }, 500).expected() == 145
-  expect each(Entry.homed(7), :completed(7), :recovered(7)).expected() == 7
-  expect each(Entry.configured(degrees), :dropped(3), :lost).expected() is none
-}
-
-test "the tolerance is measured from the recorded position, or from the ends of an open leg" {
-  (entry, low, high) = each(
-    (Entry.homed(7), -3, 17),
-    (Entry.completed(7), -3, 17),
-    (Entry.recovered(7), -3, 17),
-    (Entry.started(Leg { from: 100, to: 190 }, 500), 90, 200),
-    (Entry.started(Leg { from: 190, to: 100 }, 0), 90, 200),
-  )
-
-  for position in -540..=540 {
-    expect entry.tolerates(Axis { ..degrees, tolerance: 10 }, position) == (low <= position <= high)
-    expect entry.tolerates(degrees, position)
-  }
+test "only an entry about a known position gives whereabouts" {
+  leg = Leg { from: 100, to: 190 }
+  expect Entry.started(leg, 500).whereabouts() == :on_leg(leg, 500)
+  expect Entry.homed(7).whereabouts() == :standing(7, :homed)
+  expect Entry.completed(7).whereabouts() == :standing(7, :completed)
+  expect Entry.recovered(7).whereabouts() == :standing(7, :recovered)
+  expect each(Entry.configured(degrees), :dropped(3), :lost).whereabouts() is none
 }
 
 test "an appended entry survives a power cut" {
@@ -41,7 +29,7 @@ test "an appended entry survives a power cut" {
   crash(journal, each(0..4))
 
   reopened = open("az")
-  expect reopened.axis == degrees and reopened.latest == entry
+  expect reopened.axis == degrees and reopened.latest == entry.whereabouts()
 }
 
 test "opening doesn't create a journal" {
@@ -65,7 +53,7 @@ test "an entry that can't be synced isn't taken as the latest" {
   journal.append(:homed(0))
   Disk.failing_syncs = 1
   expect journal.append(:homed(360)) fails error.Error { .. }
-  expect journal.latest == :homed(0)
+  expect journal.latest == :standing(0, :homed)
 }
 
 test "checkpoints keep the log small, and keep the axis and the latest entry" {
@@ -77,7 +65,9 @@ test "checkpoints keep the log small, and keep the axis and the latest entry" {
   // The log pads its file with zeros, to reserve room for later records.
   expect Fs.files.values().sum(contents => contents.count(byte => byte != 0)) < 1_000
   reopened = open("az")
-  expect reopened.axis == degrees and reopened.latest == :recovered(500) and reopened.count == 501
+  expect reopened.axis == degrees
+    and reopened.latest == :standing(500, :recovered)
+    and reopened.count == 501
 }
 
 test "records that are unreadable, out of order or past a limit are damage" {
@@ -147,7 +137,7 @@ test "a checkpoint holds just the axis, a count and the latest entry, of whateve
   crash(journal)
 
   reopened = open("az")
-  expect reopened.axis == degrees and reopened.latest == entry
+  expect reopened.axis == degrees and reopened.latest == entry.whereabouts()
 }
 
 // Expects the journal to end with `entry`, or with the one before it if `entry` wasn't confirmed,
@@ -155,12 +145,13 @@ test "a checkpoint holds just the axis, a count and the latest entry, of whateve
 fn expect_intact(entry: Entry, was_confirmed: Bool) {
   var journal = open("az")
   expect journal.axis == degrees
-  expect journal.latest == entry or not was_confirmed and journal.latest == before_checkpoint
+  expect journal.latest == entry.whereabouts()
+    or not was_confirmed and journal.latest == before_checkpoint.whereabouts()
 
   journal.append(:recovered(7))
   crash(journal)
   reopened = open("az")
-  expect reopened.axis == degrees and reopened.latest == :recovered(7)
+  expect reopened.axis == degrees and reopened.latest == :standing(7, :recovered)
 }
 
 fn try_append(edit journal: Journal, entry: Entry) -> Bool {
@@ -197,7 +188,7 @@ test "an entry that's confirmed after a failed checkpoint survives a power cut" 
   latest = journal.latest
   crash(journal, each(0..4))
   reopened = open("az")
-  expect reopened.latest == :lost or not was_confirmed and reopened.latest == latest
+  expect reopened.latest is none or not was_confirmed and reopened.latest == latest
 }
 
 test "a damaged byte after a checkpoint never brings back an older position" {
@@ -216,7 +207,7 @@ test "a damaged byte after a checkpoint never brings back an older position" {
         continue
       }
 
-      expect reopened.latest.expected() is none
+      expect reopened.latest is none
       crash(reopened)
     }
   }
@@ -289,7 +280,7 @@ fn with_pass() -> Journal {
 test "a pass follows the positions that are journaled, through restarts and checkpoints" {
   has_checkpoints = each(false, true)
   var journal = with_pass()
-  expect journal.latest == :homed(100) and journal.pass?.reached == 2
+  expect journal.latest == :standing(100, :homed) and journal.pass?.reached == 2
 
   for (entry, reached) in [
     (Entry.started(Leg { from: 100, to: 130 }, 130), 2),
@@ -305,7 +296,7 @@ test "a pass follows the positions that are journaled, through restarts and chec
     crash(journal)
 
     journal = open("az")
-    expect journal.latest == entry and journal.count == count
+    expect journal.latest == entry.whereabouts() and journal.count == count
     expect journal.pass == Pass { ..short_pass, reached }
   }
 }
@@ -325,7 +316,7 @@ test "a pass that's dropped, lost or finished doesn't come back" {
   crash(journal)
 
   reopened = open("az")
-  expect not reopened.has_unfinished_pass() and reopened.latest.expected() == 100
+  expect not reopened.has_unfinished_pass() and reopened.latest?.expected() == 100
 }
 
 test "a checkpoint holds a pass only while it's unfinished" {
@@ -346,7 +337,7 @@ test "a power cut at any point in a checkpoint keeps the pass in step with the p
   was_confirmed = try_append(edit journal, :recovered(130))
   crash(journal, each(0..4))
   reopened = open("az")
-  if reopened.latest == :recovered(130) {
+  if reopened.latest == :standing(130, :recovered) {
     expect reopened.pass == Pass { ..short_pass, reached: 3 }
   } else {
     expect not was_confirmed and reopened.pass == Pass { ..short_pass, reached: 2 }
@@ -368,7 +359,9 @@ test "new limits last through restarts and checkpoints, and change nothing else"
     crash(journal)
 
     journal = open("az")
-    expect journal.axis == axis and journal.latest == :homed(100) and journal.count == count
+    expect journal.axis == axis
+      and journal.latest == :standing(100, :homed)
+      and journal.count == count
   }
 
   // Three records are just a checkpoint, so no change has an entry of its own any more.
@@ -387,7 +380,7 @@ test "a journal that was never homed can be cut back" {
     crash(journal)
 
     journal = open("az")
-    expect journal.axis.max == max and journal.count == max and journal.latest.expected() is none
+    expect journal.axis.max == max and journal.count == max and journal.latest is none
   }
 
   expect record_count() < 7
@@ -437,7 +430,7 @@ test "a power cut or a disk error at any point in a change leaves one pair of li
   Disk.failing_changes = []
   crash(journal, each(0..4))
   reopened = open("az")
-  expect reopened.latest == before_checkpoint
+  expect reopened.latest == before_checkpoint.whereabouts()
   expect reopened.axis == Axis { ..degrees, min: 100, max: 200 }
     or not was_confirmed and reopened.axis == degrees
 }
