@@ -5,7 +5,8 @@ import axis/axis { Axis, Limits, Position }
 import axis/course
 import axis/pass { Pass, advances, continues }
 import axis/slew { Leg, Way }
-import journal/journal { Entry, Journal, is_in_step }
+import journal/entries { Entry, is_in_step }
+import journal/journal { Journal }
 import journal/whereabouts { Whereabouts, covers, is_within, says_at }
 import ./loss
 

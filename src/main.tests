@@ -3,6 +3,7 @@ import bytes
 import sim
 import system { FakeDisk }
 import axis/pass { Pass }
+import journal/entries { Entry }
 import server/wal
 import server/scenarios {
   CommandResult, check_concurrent, main_host, power_loss, read_file, read_file_bytes, remove_file,
@@ -422,18 +423,18 @@ test "whatever fails during a recovery, the next one finds the true position" wi
 }
 
 // Returns the two files of a log that has these entries after its axis.
-fn log_of(entries: [journal.Entry]) -> List<u8> {
+fn log_of(entries: [Entry]) -> List<u8> {
   with Fs, Disk, FileInfo, FileControl = FakeDisk.new() {
     var log = wal.open_blocking("az", "journal", _ => true)
     axis = Axis { counts_per_turn: 360, min: -540, max: 540 }
-    log.append(bytes.encode(journal.Entry.configured(axis)))
+    log.append(bytes.encode(Entry.configured(axis)))
     for entry in entries { log.append(bytes.encode(entry)) }
     bytes.encode((io.read("az/journal.0"), io.read("az/journal.1")))
   }
 }
 
 // Runs a scene with a journal of these entries, whose log is cached under `name`.
-fn with_entries(name: Str, entries: [journal.Entry], scene: fn()) {
+fn with_entries(name: Str, entries: [Entry], scene: fn()) {
   saved = sim.cached(name, () => log_of(entries) catch e { panic("{e}") })
   (first, second) = bytes.try_decode<(List<u8>, List<u8>)>(saved) else panic("it was just encoded")
   count = "{entries.size}\n"
@@ -446,8 +447,8 @@ fn with_entries(name: Str, entries: [journal.Entry], scene: fn()) {
   scenarios.run(main, autostart: false, files: files, scene)
 }
 
-fn homed_and_recovered(times: Size) -> List<journal.Entry> {
-  [journal.Entry.homed(0)] + List.filled(times, journal.Entry.recovered(0))
+fn homed_and_recovered(times: Size) -> List<Entry> {
+  [Entry.homed(0)] + List.filled(times, Entry.recovered(0))
 }
 
 // The mount is at 0, and the log is so long that the next entry brings on a checkpoint.

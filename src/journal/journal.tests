@@ -1,6 +1,8 @@
 import codec
 import error
 import system { FakeDisk }
+import axis/axis { Limits, Position }
+import axis/slew { Leg }
 
 with Fs, Disk, FileInfo, FileControl = FakeDisk.new()
 
@@ -11,15 +13,6 @@ pub fn crash(take journal: Journal, seed: Int = 0) {
   wal.ended(journal.log)
   _ = take journal
   Disk.restart(seed)
-}
-
-test "only an entry about a known position gives whereabouts" {
-  leg = Leg { from: 100, to: 190 }
-  expect Entry.started(leg, 500).whereabouts() == :on_leg(leg, 500)
-  expect Entry.homed(7).whereabouts() == :standing(7, :homed)
-  expect Entry.completed(7).whereabouts() == :standing(7, :completed)
-  expect Entry.recovered(7).whereabouts() == :standing(7, :recovered)
-  expect each(Entry.configured(degrees), :dropped(3), :lost).whereabouts() is none
 }
 
 test "an appended entry survives a power cut" {
