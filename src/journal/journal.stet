@@ -11,7 +11,9 @@ import io
 import axis/axis { Axis }
 import axis/pass { Pass }
 import server/wal
+import ./checkpoint { write_checkpoint }
 import ./entries { Entry, apply, is_in_step }
+import ./replay { Replay }
 import ./whereabouts { Whereabouts }
 
 claim never uses wal.BlockingLog.append except [create, Journal.append]
@@ -70,7 +72,7 @@ pub fn create(folder: Path, axis: Axis) -> Journal {
   claim before save_count { last read_count returned counted and (counted else 0) <= 0 }
 
   _ = has_log(folder)  // This stops at a log that's gone, before opening would make a new one.
-  var replay = Replay {}
+  var replay = Replay()
   var log = wal.open_blocking(folder, log_name, record => replay.add(record))
   check_count(read_count(folder), replay.count)
   if replay.axis is not none { fail OpenError.already_created }
@@ -83,11 +85,11 @@ pub fn create(folder: Path, axis: Axis) -> Journal {
 // Returns the journal that the log's records add up to.
 pub fn open(folder: Path) -> Journal {
   claim if succeeds {
-    last Replay.add(replay, record) returned true
-      and replay.axis == result.axis
-      and (result.is_count_missing or replay.latest == result.latest and replay.pass == result.pass)
+    last Replay.add(seen, record) returned true
+      and seen.axis == result.axis
+      and (result.is_count_missing or seen.latest == result.latest and seen.pass == result.pass)
       and bytes.try_decode<Entry>(record) is some(entry)
-      and (not entry.is_about_position() or entry.whereabouts() == replay.latest)
+      and (not entry.is_about_position() or entry.whereabouts() == seen.latest)
   }
 
   claim if succeeds {
@@ -117,7 +119,7 @@ pub fn open(folder: Path) -> Journal {
   // Opening a log creates it, and a mistyped folder shouldn't get one.
   if not has_log(folder) { fail OpenError.not_created }
 
-  var replay = Replay {}
+  var replay = Replay()
   log = wal.open_blocking(folder, log_name, record => replay.add(record))
 
   // Without this step, the proof takes a long search.
@@ -238,67 +240,4 @@ pub fn Journal.append(edit self, entry: Entry) {
 
     write_checkpoint(@axis, @count, @latest, @pass, put)
   })
-}
-
-// Gives `put` the records that take the place of a log of `count` entries.
-fn write_checkpoint(axis: Axis, count: Size, latest: Whereabouts?, current: Pass?, put: fn([u8])) {
-  spec kept = if current is some(pass) and not pass.is_finished() { 2 } else { 1 }
-  claim put_record.calls.size == 2 + kept
-  claim before put_record(record) {
-    match put_record.calls.size {
-      0 => record == bytes.encode(Entry.configured(axis))
-      1 => record == bytes.encode(Entry.dropped(count - kept))
-      2 => record == bytes.encode(Entry.saying(latest))
-      else => current is some(pass) and record == bytes.encode(Entry.pass_started(pass))
-    }
-  }
-
-  var entries: List<Entry> = [Entry.saying(latest)]
-  if current is some(pass) and not pass.is_finished() { entries.push(:pass_started(pass)) }
-
-  put_record(bytes.encode(Entry.configured(axis)), put)
-  put_record(bytes.encode(Entry.dropped(count - entries.size)), put)
-  for entry in entries { put_record(bytes.encode(entry), put) }
-}
-
-// This is here because a claim can't name the calls of a parameter.
-fn put_record(record: [u8], put: fn([u8])) { put(record) }
-
-// What the records of a log have said so far.
-type Replay { axis: Axis? = none, latest: Whereabouts? = none, pass: Pass? = none, count: Size = 0 }
-  claim if @axis is some(axis) {
-    is_in_step(axis, @latest, @pass)
-  } else {
-    @pass is none and @count == 0
-  }
-
-// Returns false for a record that this program wouldn't have written here.
-fn Replay.add(edit self, record: [u8]) -> Bool {
-  claim result
-    == (bytes.try_decode<Entry>(record) is some(entry) and entry.is_in_place(old @axis, old @pass))
-  claim if result {
-    bytes.try_decode<Entry>(record) is some(entry)
-      and @latest == entry.latest_after(old @latest)
-      and entry.turns_pass(old @latest, old @pass, @pass)
-      and @axis
-        == if entry is :configured(axis) {
-          axis
-        } else {
-          (old @axis).map(axis => entry.axis_after(axis))
-        }
-  } else {
-    self == old self
-  }
-
-  entry = bytes.try_decode<Entry>(record) else return false
-  if not entry.is_in_place(@axis, @pass) { return false }
-  match entry {
-    :configured(axis) => @axis = axis
-    :dropped(count) => @count += count
-    else => @count += 1
-  }
-
-  if @axis is some(axis) { @axis = entry.axis_after(axis) }
-  apply(entry, edit @latest, edit @pass)
-  true
 }
