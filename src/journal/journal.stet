@@ -1,8 +1,5 @@
-// The journal of one axis, which is a write-ahead log in a folder.
-//
-// A log that has lost its end looks like a shorter one, whose last entry may be whole turns out. So
-// a second file keeps count of the entries, and a log that has fewer is damaged. Without that file,
-// the log is only trusted for its axis.
+// The journal of one axis, which is a write-ahead log in a folder, and a count of its entries.
+// Without that count, the log is only trusted for its axis.
 pub module
 
 import bytes
@@ -12,6 +9,7 @@ import axis/axis { Axis }
 import axis/pass { Pass }
 import server/wal
 import ./checkpoint { write_checkpoint }
+import ./count_file { is_short, lost_entries, read_count, save_count }
 import ./entries { Entry, apply, is_in_step }
 import ./replay { Replay }
 import ./whereabouts { Whereabouts }
@@ -71,15 +69,17 @@ pub fn create(folder: Path, axis: Axis) -> Journal {
   claim before wal.BlockingLog.append { Replay.add never returned true }
   claim before save_count { last read_count returned counted and (counted else 0) <= 0 }
 
-  _ = has_log(folder)  // This stops at a log that's gone, before opening would make a new one.
+  // Opening the log would put an empty one in the place of one that's gone.
+  if look_for_log(folder) is :gone { fail lost_entries() }
+
   var replay = Replay()
-  var log = wal.open_blocking(folder, log_name, record => replay.add(record))
-  check_count(read_count(folder), replay.count)
+  var log = open_log(folder, edit replay)
+  if is_short(replay.count, read_count(folder)) { fail lost_entries() }
   if replay.axis is not none { fail OpenError.already_created }
 
   save_count(folder, 0)  // This comes first, so that no crash leaves a journal without its count.
   log.append(bytes.encode(Entry.configured(axis)))
-  Journal.of(folder, log, 0, false, axis, none, none)
+  Journal { folder, log, count: 0, is_count_missing: false, axis, latest: none, pass: none }
 }
 
 // Returns the journal that the log's records add up to.
@@ -117,10 +117,14 @@ pub fn open(folder: Path) -> Journal {
   }
 
   // Opening a log creates it, and a mistyped folder shouldn't get one.
-  if not has_log(folder) { fail OpenError.not_created }
+  match look_for_log(folder) {
+    :present => {}
+    :never_made => fail OpenError.not_created
+    :gone => fail lost_entries()
+  }
 
   var replay = Replay()
-  log = wal.open_blocking(folder, log_name, record => replay.add(record))
+  log = open_log(folder, edit replay)
 
   // Without this step, the proof takes a long search.
   prove if Replay.add called {
@@ -135,65 +139,30 @@ pub fn open(folder: Path) -> Journal {
   }
 
   counted = read_count(folder)
-  check_count(counted, replay.count)
+  if is_short(replay.count, counted) { fail lost_entries() }
 
   axis = replay.axis else fail OpenError.not_created
-  if counted is none {
-    return Journal.of(folder, log, replay.count, true, axis, none, none)
-  }
-
-  Journal.of(folder, log, replay.count, false, axis, replay.latest, replay.pass)
-}
-
-fn Journal.of(
-  folder: Path,
-  take log: wal.BlockingLog,
-  count: Size,
-  is_count_missing: Bool,
-  axis: Axis,
-  latest: Whereabouts?,
-  take pass: Pass?,
-) -> Journal {
-  proved require is_in_step(axis, latest, pass)
-  proved require if is_count_missing { latest is none and pass is none }
-
-  log.set_checkpoint_size(checkpoint_bytes)
+  count = replay.count
+  is_count_missing = counted is none
+  (latest, pass) = if is_count_missing { (none, none) } else { replay.into_position_and_pass() }
   Journal { folder, log, count, is_count_missing, axis, latest, pass }
 }
 
-// Whether `folder` has either file of a log. Fails if it has neither, though entries were counted.
-fn has_log(folder: Path) -> Bool {
+// A log is `gone` if neither of its files is there, though entries were counted.
+type LogFiles = present | never_made | gone
+
+fn look_for_log(folder: Path) -> LogFiles {
   // Nothing is locked yet, so this is read first, or a brand new journal could look lost.
   counted = read_count(folder)
-  if io.exists("{folder}/{log_name}.0") or io.exists("{folder}/{log_name}.1") { return true }
-
-  check_count(counted, 0)
-  false
+  if io.exists("{folder}/{log_name}.0") or io.exists("{folder}/{log_name}.1") { return :present }
+  if is_short(0, counted) { :gone } else { :never_made }
 }
 
-// A crash between an entry and its count leaves the log ahead, which is fine.
-fn check_count(counted: Int?, in_log: Size) {
-  if in_log < (counted else 0) { fail damaged("the log has lost entries that were counted") }
-}
-
-fn count_file(folder: Path) -> Path { "{folder}/{log_name}.count" }
-
-fn save_count(folder: Path, count: Size) {
-  io.save(count_file(folder), "{count}\n") catch e { fail e.error() }
-}
-
-// Returns none if the count was lost, or the journal is from before there were counts.
-fn read_count(folder: Path) -> Int? {
-  saved = io.read(count_file(folder)) catch io.Error { reason: :missing | :not_folder, .. } {
-    return none
-  }
-
-  count = saved.trim().parse_digits(10) else fail damaged("the count of entries isn't a number")
-  count
-}
-
-fn damaged(take reason: error.Sentence) -> error.Error {
-  error.new_with_cause(500, reason, :damaged)
+// Locks the log, which is made if it's missing, and adds each of its records to `replay`.
+fn open_log(folder: Path, edit replay: Replay) -> wal.BlockingLog {
+  var log = wal.open_blocking(folder, log_name, record => replay.add(record))
+  log.set_checkpoint_size(checkpoint_bytes)
+  log
 }
 
 // Returns once `entry` is on the disk, and counted. After a failure, a restart may or may not find

@@ -20,6 +20,8 @@ internal type Replay {
 
 internal fn Replay.new() -> Replay { Replay {} }
 
+internal fn Replay.into_position_and_pass(take self) -> (Whereabouts?, Pass?) { (@latest, @pass) }
+
 // Returns false for a record that this program wouldn't have written here.
 internal fn Replay.add(edit self, record: [u8]) -> Bool {
   claim result
