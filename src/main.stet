@@ -9,12 +9,14 @@ import system
 import axis/axis { Axis, CountsPerTurn, Position, is_tolerance }
 import axis/slew { OutsideLimits, Way }
 import journal/journal { Journal, OpenError }
-import journal/whereabouts { Whereabouts, says_at }
-import ./bearing_file { BadFile, max_bearings }
+import journal/whereabouts { says_at }
+import ./bearing_file { BadFile }
 import ./controller {
   BadLimits, Drive, DriveFault, NeedsHoming, NoPass, NotABearing, PastEndOfPass, WrongHome,
 }
+import ./failures { Failure }
 import ./loss
+import ./output { describe_ends, describe_limits, describe_whereabouts, print_pass, print_position }
 import ./simulator { Mount }
 
 // Each slew starts where the mount was just found, and none follows a recovery that failed.
@@ -41,7 +43,7 @@ claim never uses Journal.append except [
 claim never uses controller.home except [perform]
 
 // A `home` only says that the mount needs homing once it has journaled that itself.
-claim before now_needs_homing {
+claim before failures.now_needs_homing {
   any Journal.append(_, entry) returned _ { entry is :lost }
 }
 
@@ -119,79 +121,52 @@ Follow is cli.Cli { until as "--until N", crash_after as "--crash-after COUNTS" 
 Recover is cli.Cli { encoder as "--encoder READING" }
 NewLimits is cli.Cli { min as "--min A", max as "--max B" }
 
-table Exit     | code: u8 {
-  refused      | 1
-  wrong_usage  | 2
-  needs_homing | 3
-  fault        | 4
-}
-
-data Failure { exit: Exit, message: Text }
 data NotAPosition {}
 
 fn main() -> u8 {
   options = cli.read<Options>("axis", reject_repeats: true) catch e { return cli.report(e) }
-  run(options.folder.path(), options.command) catch failure {
-    return io.report(failure.exit.code, "axis: {system.unquoted_line(failure.message)}")
+  run(options.folder.path(), options.command) catch e {
+    failure = if options.command is :home(_) { failures.with_home_warning(e) } else { e }
+    return io.report(failure.kind.exit_code, "axis: {system.unquoted_line(failure.message)}")
   }
 
   0
 }
 
 fn run(folder: Path, command: Command) fails Failure {
-  is_home = command is :home(_)
-  var log = open_journal(folder, command) catch e {
+  var log = open_journal(folder, command)
+  mount = mount_for(command, folder, log.axis)
+  with Drive = copy mount { perform(edit log, mount, command) } catch e {
     fail match e {
-      OpenError(:not_created) => Failure {
-        exit: :wrong_usage,
-        message: "no journal here; run init",
-      }
-      OpenError(:already_created) => Failure {
-        exit: :refused,
-        message: "there's already a journal",
-      }
-      io.Error(reason) => journal_fault("{reason}", is_home)
-      error.Error(reason) => journal_failure(reason, is_home)
+      OutsideLimits(outside) => failures.outside_limits(outside, log)
+      BadLimits(problem) => failures.bad_limits(problem)
+      NotAPosition(_) => failures.not_a_position()
+      WrongHome(wrong) => failures.wrong_home(wrong, log.axis)
+      NotABearing(_) => failures.not_a_bearing(log.axis)
+      BadFile(problem) => failures.bad_file(problem, log.axis)
+      NoPass(_) => failures.no_pass()
+      PastEndOfPass(end) => failures.past_end_of_pass(end)
+      NeedsHoming(reason) => failures.needs_homing(reason, log.axis)
+      DriveFault(fault) => failures.drive_fault(fault)
+      error.Error(reason) => failures.journal_error(reason)
     }
-  }
-
-  axis = log.axis
-  with Drive = mount_for(command, folder, axis) { perform(edit log, folder, command) } catch e {
-    failure = match e {
-      OutsideLimits(outside) => limits_failure(outside, log)
-      BadLimits(problem) => new_limits_failure(problem)
-      WrongHome(wrong) => wrong_home_failure(wrong, axis)
-      NotAPosition(_) => Failure {
-        exit: :wrong_usage,
-        message: "home takes one POSITION, an integer",
-      }
-      NotABearing(_) => Failure {
-        exit: :wrong_usage,
-        message: "a bearing is from 0 to {axis.counts_per_turn - 1}",
-      }
-      NoPass(_) => Failure { exit: :refused, message: "there's no unfinished pass" }
-      PastEndOfPass(end) => Failure {
-        exit: :wrong_usage,
-        message: "--until is from 1 to {end.bearing_count}, the number of bearings",
-      }
-      BadFile(problem) => file_failure(problem, axis)
-      NeedsHoming(reason) => homing_failure(reason, axis)
-      DriveFault(fault) => drive_failure(fault)
-      error.Error(reason) => fail journal_failure(reason, is_home)
-    }
-
-    fail if is_home { now_needs_homing(failure) } else { failure }
   }
 }
 
-fn open_journal(folder: Path, command: Command) -> Journal {
-  :init(init) = command else return journal.open(folder)
-  journal.create(folder, Axis {
-    counts_per_turn: init.counts_per_turn,
-    min: init.min,
-    max: init.max,
-    tolerance: init.tolerance,
-  })
+fn open_journal(folder: Path, command: Command) -> Journal fails Failure {
+  {
+    if command is :init(init) { journal.create(folder, init.axis()) } else { journal.open(folder) }
+  } catch e {
+    fail match e {
+      OpenError(reason) => failures.not_opened(reason)
+      io.Error(reason) => failures.unreadable_journal(reason)
+      error.Error(reason) => failures.journal_error(reason)
+    }
+  }
+}
+
+fn Init.axis(self) -> Axis {
+  Axis { counts_per_turn: @counts_per_turn, min: @min, max: @max, tolerance: @tolerance }
 }
 
 fn mount_for(command: Command, folder: Path, axis: Axis) -> Mount {
@@ -204,7 +179,7 @@ fn mount_for(command: Command, folder: Path, axis: Axis) -> Mount {
   }
 }
 
-fn perform(edit log: Journal, folder: Path, command: Command) {
+fn perform(edit log: Journal, mount: Mount, command: Command) {
   // The mount is only homed or moved at an operator's word, and just as they gave it.
   claim before controller.home(_, position) {
     command is :home([word]) and word.text().to_int() == position
@@ -312,9 +287,7 @@ fn perform(edit log: Journal, folder: Path, command: Command) {
       Console.print("limits {describe_limits(log.axis)}")
     }
     :push(counts) => {
-      position = Mount { folder, axis: log.axis }.turn_by(counts) catch e {
-        fail DriveFault.failed("{e}")
-      }
+      position = mount.turn_by(counts) catch e { fail DriveFault.failed("{e}") }
 
       Console.print("the mount is really at {position}")
     }
@@ -326,7 +299,7 @@ fn perform(edit log: Journal, folder: Path, command: Command) {
         controller.locate(edit log)
       }
 
-      Console.print("journal {describe(found)}")
+      Console.print("journal {describe_whereabouts(found)}")
       if log.has_unfinished_pass() { print_pass(log) }
       print_position(log.axis, position)
     }
@@ -336,125 +309,4 @@ fn perform(edit log: Journal, folder: Path, command: Command) {
 fn position_in(arguments: HomeArguments) -> Int? {
   [word] = arguments else return none
   word.text().to_int()
-}
-
-fn print_position(axis: Axis, position: Int) {
-  Console.print(
-    "position {position} (turn {axis.turn_at(position)}, encoder {axis.reading_at(position)})"
-  )
-}
-
-fn print_pass(log: Journal) {
-  pass = log.pass else panic("the journal has a pass")
-  progress = "{pass.reached} of {pass.positions.size} bearings reached"
-  Console.print("pass {describe_ends(pass.positions)}, {progress}")
-}
-
-fn describe_limits(axis: Axis) -> Text { "{axis.min} to {axis.max}" }
-
-fn describe_ends(positions: [Position]) -> Text {
-  "from {positions[0]} to {positions[positions.size - 1]}"
-}
-
-fn describe(latest: Whereabouts) -> Text {
-  match latest {
-    :standing(at, :homed) => "ends with homing at {at}"
-    :standing(at, :completed) => "ends with a leg completed at {at}"
-    :standing(at, :recovered) => "ends with a recovery at {at}"
-    :on_leg(leg, target) => "ends in a leg from {leg.from} to {leg.to}, of a move to {target}"
-  }
-}
-
-fn limits_failure(outside: OutsideLimits, log: Journal) -> Failure {
-  what = match outside {
-    :target(position) => "{position} is"
-    :path(position) => "the path would reach {position},"
-    :every_turn => "on every turn, the pass would go"
-  }
-
-  limits = if log.is_durable() { describe_limits(log.axis) } else { "which may not be on the disk" }
-  Failure { exit: :refused, message: "{what} outside the cable wrap limits, {limits}" }
-}
-
-fn new_limits_failure(problem: BadLimits) -> Failure {
-  match problem {
-    :crossed(min, max) => Failure {
-      exit: :wrong_usage,
-      message: "the minimum, {min}, would be above the maximum, {max}",
-    }
-    :mount_outside(limits, mount) => Failure {
-      exit: :refused,
-      message: "the mount is at {mount}, outside the new limits, {limits.min} to {limits.max}",
-    }
-    :pass_outside(limits, mount) => Failure {
-      exit: :refused,
-      message: "the unfinished pass would go outside the new limits, {limits.min} to {limits.max}"
-        + "; finish it with resume, or drop it with move {mount}",
-    }
-  }
-}
-
-fn file_failure(problem: BadFile, axis: Axis) -> Failure {
-  message = match problem {
-    :unreadable(reason) => "the bearings can't be read: {reason}"
-    :not_a_bearing(line) => "line {line}: a bearing is from 0 to {axis.counts_per_turn - 1}"
-    :too_many(line) => "line {line}: a pass has at most {max_bearings} bearings"
-    :empty => "the file has no bearings"
-  }
-
-  Failure { exit: :wrong_usage, message }
-}
-
-fn wrong_home_failure(wrong: WrongHome, axis: Axis) -> Failure {
-  would_read = axis.reading_at(wrong.position)
-  Failure {
-    exit: :refused,
-    message: "the encoder reads {wrong.reading}, but at {wrong.position} it would read {would_read}",
-  }
-}
-
-fn homing_failure(reason: NeedsHoming, axis: Axis) -> Failure {
-  why = match reason {
-    :not_homed => "the position isn't known"
-    :disagreement(
-      expected, reading, is_journaled,
-    ) => "the encoder reads {reading}, which doesn't single out an allowed position within half a turn of {expected}"
-      + (axis.tolerance.map(counts => " and within the {counts}-count tolerance") else "")
-      + if is_journaled { "" } else { ", and the journal couldn't record that" }
-  }
-
-  Failure { exit: :needs_homing, message: "manual homing needed: {why}" }
-}
-
-fn drive_failure(fault: DriveFault) -> Failure {
-  message = match fault {
-    :failed(reason) => "the drive failed: {reason}"
-    :no_answer => "the drive didn't answer"
-    :impossible_reading(reading) => "the encoder gave {reading}, which isn't within one turn"
-    :missed(leg, stopped_at) => "the mount was sent to {leg.to}, but stopped at {stopped_at}"
-  }
-
-  Failure { exit: :fault, message }
-}
-
-fn now_needs_homing(failure: Failure) -> Failure {
-  Failure { ..failure, message: "{failure.message}; the mount now needs homing" }
-}
-
-fn journal_failure(reason: error.Error, is_home: Bool) -> Failure {
-  if reason.cause is not :damaged {
-    return journal_fault("the journal failed: {reason.operator_message()}", is_home)
-  }
-
-  // The log's own message advises restoring a backup, but an old journal may be whole turns out.
-  Failure {
-    exit: :fault,
-    message: "the journal is damaged; move journal.0, journal.1 and journal.count aside, run init, and home the mount",
-  }
-}
-
-// Reports a journal that can't be used now, but may work again.
-fn journal_fault(message: Str, is_home: Bool) -> Failure {
-  warning = if is_home { "; the old position may still be in force" } else { "" }
-  Failure { exit: :fault, message: "{message}{warning}" }
 }
