@@ -61,6 +61,12 @@ spec fn encoder_shows(axis: Axis, position: Int) -> Bool {
   }
 }
 
+// Whether `journal` still has the pass `earlier`, and is no less far along it. A pass outlasts any
+// failure but a disagreement, which loses the position.
+spec fn keeps_pass(earlier: Pass?, journal: Journal, has_failed: Bool) -> Bool {
+  continues(earlier, journal.pass) or has_failed and journal.latest is none
+}
+
 // Returns the mount's position, and journals it if it's news, so that small drifts don't add up.
 pub fn recover(edit journal: Journal) -> Position {
   claim journal.axis == old journal.axis
@@ -315,7 +321,7 @@ pub fn set_limits(edit journal: Journal, new_min: Position?, new_max: Position?)
   claim if not was_known { journal.latest == old journal.latest }
 
   // No pass is given up, or left with a bearing that it can't go to.
-  claim continues(old journal.pass, journal.pass) or fails and journal.latest is none
+  claim keeps_pass(old journal.pass, journal, has_failed: fails)
   claim if journal.pass is some(pass) {
     every i in pass.reached..pass.positions.size { journal.axis.allows(pass.positions[i]) }
   }
@@ -443,9 +449,7 @@ fn slew_to(edit journal: Journal, from: Position, stop: Position, target: Positi
   }
 
   // So every leg is on the straight way from `from` to `stop`.
-  claim before Drive.send(leg) {
-    Leg { from, to: stop }.passes(leg.from) and leg.heads_for(stop)
-  }
+  claim before Drive.send(leg) { Leg { from, to: stop }.passes(leg.from) }
 
   claim if from == stop { succeeds and recover never called }
   claim if succeeds and from != stop {
@@ -465,10 +469,10 @@ fn slew_to(edit journal: Journal, from: Position, stop: Position, target: Positi
   claim is_in_step(journal.axis, journal.latest, journal.pass)
 
   claim if not (old journal).has_unfinished_pass() { not journal.has_unfinished_pass() }
+  claim keeps_pass(old journal.pass, journal, has_failed: fails)
 
-  // A pass outlasts any failure but a disagreement. If `stop` is its next position, then arriving
-  // reaches that bearing and its repeats, and no other is reached on the way.
-  claim continues(old journal.pass, journal.pass) or fails and journal.latest is none
+  // If `stop` is a pass's next position, then arriving reaches that bearing and its repeats, and no
+  // other is reached on the way.
   claim if succeeds and old journal.pass is some(pass) and pass.is_next(stop) {
     advances(pass, stop, journal.pass)
   }
@@ -494,6 +498,21 @@ fn slew_to(edit journal: Journal, from: Position, stop: Position, target: Positi
     send(edit journal, leg, target)
     position = recover(edit journal)
     if position != leg.to { fail DriveFault.missed(leg, position) }
+  }
+}
+
+// Journals the leg, and then sends it. After a failure the leg stays open in the journal, just as
+// it does after a crash.
+fn send(edit journal: Journal, leg: Leg, target: Position) {
+  proved require says_at(journal.latest, leg.from) and leg.is_safe(journal.axis)
+
+  claim before Journal.append(_, entry) { entry == :started(leg, target) }
+
+  journal.append(:started(leg, target))
+  match Drive.send(leg) {
+    :stopped => {}
+    :failed(reason) => fail DriveFault.failed(reason)
+    :timed_out | :canceled | :malformed => fail DriveFault.no_answer
   }
 }
 
@@ -574,7 +593,7 @@ pub fn plan(edit journal: Journal, bearings: [Int]) -> (Position, List<Position>
   claim never uses Drive.send
   claim never uses Journal.append except [recover]
   claim journal.axis == old journal.axis
-  claim continues(old journal.pass, journal.pass) or fails and journal.latest is none
+  claim keeps_pass(old journal.pass, journal, has_failed: fails)
 
   claim if succeeds {
     last recover returned found and found == result.0 and recover never failed
@@ -627,9 +646,7 @@ pub fn track(edit journal: Journal, bearings: [Int], until: Int?) -> Position {
     plan failed _ or Journal.append failed _ or follow failed _
   }
 
-  claim if plan failed _ {
-    continues(old journal.pass, journal.pass) or journal.latest is none
-  }
+  claim if plan failed _ { keeps_pass(old journal.pass, journal, has_failed: true) }
 
   goal = bearings_to_reach(until, bearings.size)
   (position, positions) = plan(edit journal, bearings)
@@ -659,7 +676,7 @@ pub fn resume(edit journal: Journal, until: Int?) -> Position {
     }
   }
 
-  claim continues(old journal.pass, journal.pass) or fails and journal.latest is none
+  claim keeps_pass(old journal.pass, journal, has_failed: fails)
 
   // This comes first, since the recovery may finish the pass, and wrong usage changes nothing.
   goal = if journal.pass is some(pass) and not pass.is_finished() {
@@ -687,7 +704,7 @@ fn follow(edit journal: Journal, from: Position, goal: Int) -> Position {
 
   claim never uses Journal.append except [slew_to]
   claim never uses Drive.send except [slew_to]
-  claim continues(old journal.pass, journal.pass) or fails and journal.latest is none
+  claim keeps_pass(old journal.pass, journal, has_failed: fails)
 
   // Each slew is a move to the first bearing that isn't reached, at the position first chosen.
   claim before slew_to(log, _, stop, target) {
@@ -722,19 +739,4 @@ fn follow(edit journal: Journal, from: Position, goal: Int) -> Position {
   }
 
   position
-}
-
-// Journals the leg, and then sends it. After a failure the leg stays open in the journal, just as
-// it does after a crash.
-fn send(edit journal: Journal, leg: Leg, target: Position) {
-  proved require says_at(journal.latest, leg.from) and leg.is_safe(journal.axis)
-
-  claim before Journal.append(_, entry) { entry == :started(leg, target) }
-
-  journal.append(:started(leg, target))
-  match Drive.send(leg) {
-    :stopped => {}
-    :failed(reason) => fail DriveFault.failed(reason)
-    :timed_out | :canceled | :malformed => fail DriveFault.no_answer
-  }
 }

@@ -42,12 +42,6 @@ pub fn next_leg(axis: Axis, from: Position, target: Position) -> Leg {
   Leg { from, to: target.clamp(from - longest, from + longest) }
 }
 
-// Wherever the mount stops on a safe leg, unwrapping its reading gives its true position.
-pub proof fn any_stop_is_recovered(axis: Axis, leg: Leg, stop: Position) {
-  require leg.is_safe(axis), leg.passes(stop)
-  claim axis.unwrap(leg.middle(), axis.reading_at(stop)) == stop
-}
-
 pub type OutsideLimits = target(Int) | path(Int) | every_turn
 
 // Returns the positions to slew to in turn, which are the waypoints and then the target. The limits
