@@ -424,6 +424,7 @@ fn slew_to(edit journal: Journal, from: Position, stop: Position, target: Positi
 
   // Only a reading of the encoder closes a leg.
   claim never uses Journal.append except [send, recover]
+  claim before Journal.append(_, entry) { entry.is_about_position() }
 
   // No leg is too long to recover from, or can take the mount outside the limits.
   claim before Drive.send(leg) { leg.is_safe((old journal).axis) }
@@ -703,6 +704,7 @@ fn follow(edit journal: Journal, from: Position, goal: Int) -> Position {
   proved require journal.pass is some(pass) and goal <= pass.positions.size
 
   claim never uses Journal.append except [slew_to]
+  claim before Journal.append(_, entry) { entry.is_about_position() }
   claim never uses Drive.send except [slew_to]
   claim keeps_pass(old journal.pass, journal, has_failed: fails)
 

@@ -125,19 +125,6 @@ pub fn open(folder: Path) -> Journal {
 
   var replay = Replay()
   log = open_log(folder, edit replay)
-
-  // Without this step, the proof takes a long search.
-  prove if Replay.add called {
-    last Replay.add(seen, record) returned true
-      and seen.axis == replay.axis
-      and seen.latest == replay.latest
-      and seen.pass == replay.pass
-      and bytes.try_decode<Entry>(record) is some(entry)
-      and (not entry.is_about_position() or entry.whereabouts() == replay.latest)
-  } else {
-    replay.axis is none
-  }
-
   counted = read_count(folder)
   if is_short(replay.count, counted) { fail lost_entries() }
 
@@ -160,6 +147,29 @@ fn look_for_log(folder: Path) -> LogFiles {
 
 // Locks the log, which is made if it's missing, and adds each of its records to `replay`.
 fn open_log(folder: Path, edit replay: Replay) -> wal.BlockingLog {
+  proved require replay.axis is none
+
+  claim if succeeds {
+    Replay.add never returned false
+      and if Replay.add called {
+        last Replay.add(seen, record) returned true
+          and seen.axis == replay.axis
+          and seen.latest == replay.latest
+          and seen.pass == replay.pass
+          and bytes.try_decode<Entry>(record) is some(entry)
+          and (not entry.is_about_position() or entry.whereabouts() == replay.latest)
+      }
+  }
+
+  claim if succeeds and replay.axis is none { Replay.add never called }
+  claim if succeeds and replay.axis is some(axis) {
+    any Replay.add(_, record) returned true {
+      bytes.try_decode<Entry>(record) is some(:configured(first))
+        and first.counts_per_turn == axis.counts_per_turn
+        and first.tolerance == axis.tolerance
+    }
+  }
+
   var log = wal.open_blocking(folder, log_name, record => replay.add(record))
   log.set_checkpoint_size(checkpoint_bytes)
   log
