@@ -45,6 +45,10 @@ pub fn Entry.axis_after(self, axis: Axis) -> Axis {
 pub fn Entry.whereabouts(self) -> Whereabouts? {
   claim (result is none)
     == (self is :configured(_) | :dropped(_) | :lost or not @is_about_position())
+  claim if self is :homed(at) | :completed(at) | :recovered(at) { says_at(result, at) }
+  claim if self is :started(leg, target) { result == :on_leg(leg, target) }
+
+  // Nothing is left out, so a checkpoint can write the same entry again.
   claim if result is not none { Entry.saying(result) == self }
 
   match self {
