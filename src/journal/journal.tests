@@ -9,10 +9,27 @@ with Fs, Disk, FileInfo, FileControl = FakeDisk.new()
 const degrees = Axis { counts_per_turn: 360, min: -540, max: 540 }
 
 // Ends the journal's process, and cuts the power.
-pub fn crash(take journal: Journal, seed: Int = 0) {
+fn crash(take journal: Journal, seed: Int = 0) {
   wal.ended(journal.log)
   _ = take journal
   Disk.restart(seed)
+}
+
+// Has the log make a checkpoint as often as it will, which is about every other entry.
+fn checkpoint_often(edit journal: Journal) { journal.log.set_checkpoint_size(1) }
+
+// Ends the journal's process, and leaves the machine running.
+fn kill(take journal: Journal) {
+  wal.ended(journal.log)
+  _ = take journal
+  Disk.kill_process()
+}
+
+// Leaves a log of these records, whatever they hold, with no count.
+fn write_raw_log(records: [List<u8>]) {
+  var log = wal.open_blocking("az", log_name, _ => true)
+  for record in records { log.append(record) }
+  wal.ended(log)
 }
 
 test "an appended entry survives a power cut" {
@@ -65,28 +82,16 @@ test "checkpoints keep the log small, and keep the axis and the latest entry" {
 
 test "records that are unreadable, out of order or past a limit are damage" {
   configured = bytes.encode(Entry.configured(degrees))
-  var log = wal.open_blocking("az", log_name, _ => true)
   past_limit = bytes.encode(Entry.pass_started(Pass { positions: [540, 541] }))
-  match each(0..4) {
-    0 => log.append(bytes.encode(Entry.homed(0)))
-    1 => for _ in 0..2 { log.append(configured) }
-    2 => for record in [configured, past_limit] { log.append(record) }
-    else => for record in [configured, [0xff, 0xff, 0xff]] { log.append(record) }
-  }
+  records: List<List<u8>> = each(
+    [bytes.encode(Entry.homed(0))],
+    [configured, configured],
+    [configured, past_limit],
+    [configured, [0xff, 0xff, 0xff]],
+  )
 
-  wal.ended(log)
-  _ = take log
+  write_raw_log(records)
   expect open("az") fails error.Error { cause: :damaged, .. }
-}
-
-// Has the log make a checkpoint as often as it will, which is about every other entry.
-pub fn checkpoint_often(edit journal: Journal) { journal.log.set_checkpoint_size(1) }
-
-// Ends the journal's process, and leaves the machine running.
-pub fn kill(take journal: Journal) {
-  wal.ended(journal.log)
-  _ = take journal
-  Disk.kill_process()
 }
 
 fn record_count() -> Int {
@@ -241,10 +246,7 @@ test "a journal that has no count gets one with its next entry" {
 
 test "a journal from before there were tolerances opens with none" {
   configured = codec.from_hex("c1aa1183bb344178d88c191c02196801391b02") else panic("it's hex")
-  var log = wal.open_blocking("az", log_name, _ => true)
-  log.append(configured)
-  wal.ended(log)
-  _ = take log
+  write_raw_log([configured])
 
   reopened = open("az")
   expect reopened.axis == Axis { counts_per_turn: 360, min: -540, max: 540, tolerance: none }
@@ -403,10 +405,7 @@ test "limits that come before the axis, or cut off a pass, are damage" {
     [:configured(degrees), :homed(100), :limits_set(narrower), cut_off],
   )
 
-  var log = wal.open_blocking("az", log_name, _ => true)
-  for entry in entries { log.append(bytes.encode(entry)) }
-  wal.ended(log)
-  _ = take log
+  write_raw_log(entries.map(entry => bytes.encode(entry)))
   expect open("az") fails error.Error { cause: :damaged, .. }
 }
 
