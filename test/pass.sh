@@ -1,6 +1,7 @@
 #!/bin/sh
 # Tries the built program, $PROGRAM, on the longest pass of the largest axis, with real kills.
 set -eu
+. "$(dirname "$0")/expect.sh"
 
 most=1000000000000000000
 step=999000000000000
@@ -14,10 +15,12 @@ while [ $index -lt 20000 ]; do
   index=$((index + 1))
 done > pass
 
-"$PROGRAM" az init --counts-per-turn $most --min -$most --max $most --tolerance 0
-"$PROGRAM" az home 0
-[ "$("$PROGRAM" az plan pass)" = "pass would run from $first to $last" ]
-"$PROGRAM" az track --until 1 pass | grep -qF "$last, 10 of 20000 bearings reached"
+expect_exit 0 az init --counts-per-turn $most --min -$most --max $most --tolerance 0
+expect_exit 0 az home 0
+expect_exit 0 az plan pass
+expect_only out "pass would run from $first to $last"
+expect_exit 0 az track --until 1 pass
+expect_text out "$last, 10 of 20000 bearings reached"
 rm pass
 
 # The simulated mount makes a whole leg at once, so a kill always leaves it on a bearing.
@@ -29,10 +32,12 @@ for delay in 0.02 0.03 0.05 0.07 0.11 0.13 0.17 0.19; do
   wait $follower || true
 
   reached=$((($(cat az/simulated-mount) - first) / step * 10 + 10))
-  "$PROGRAM" az recover | grep -qF "pass from $first to $last, $reached of 20000 bearings reached"
+  expect_exit 0 az recover
+  expect_text out "pass from $first to $last, $reached of 20000 bearings reached"
 done
 
-"$PROGRAM" az resume | grep -qF "$last, 20000 of 20000 bearings reached"
-[ "$(cat az/simulated-mount)" = $last ]
-"$PROGRAM" az resume && exit 1
+expect_exit 0 az resume
+expect_text out "$last, 20000 of 20000 bearings reached"
+expect_only az/simulated-mount $last
+expect_exit 1 az resume
 [ "$(cat az/journal.0 az/journal.1 | wc -c)" -lt 1000000 ]
