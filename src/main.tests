@@ -10,31 +10,170 @@ import server/scenarios {
   run_command, write_file,
 }
 
-const init = "az init --counts-per-turn 360 --min -540 --max 540"
+pub const init = "az init --counts-per-turn 360 --min -540 --max 540"
+
+pub const first_log = "az/journal.0"  // A log starts in this file, and a checkpoint changes files.
+pub const second_log = "az/journal.1"
+pub const log_names: List<Text> = [first_log, second_log]
+pub const count_name = "az/journal.count"
+
+// Scenes to start a test in
+
+// Runs a scene on a machine that has no files.
+pub fn with_machine(scene: fn()) { with_files([], scene) }
+
+pub fn with_files(files: [(Str, [u8])], scene: fn()) {
+  scenarios.run(main, autostart: false, files: files, scene)
+}
 
 // Runs a scene with a mount that counts in degrees, and has been homed at 0.
-fn with_mount(scene: fn()) { with_tolerance(none, scene) }
+pub fn with_mount(scene: fn()) { with_tolerance(none, scene) }
 
-fn with_tolerance(tolerance: Int?, scene: fn()) {
+pub fn with_tolerance(tolerance: Int?, scene: fn()) {
   option = tolerance.map(counts => " --tolerance {counts}") else ""
-  scenarios.run(main, autostart: false, () => {
+  with_machine(() => {
     expect run_command("{init}{option}").exit_code == 0
     expect run_command("az home 0") == printed("position 0 (turn 0, encoder 0)")
     scene()
   })
 }
 
-fn printed(lines: Str) -> CommandResult { CommandResult { stdout: "{lines}\n" } }
+// Runs a scene with the mount at 20, and the first three bearings of this pass reached.
+pub fn with_pass(scene: fn()) {
+  with_tolerance(10, () => {
+    write_bearings("pass", [350, 20, 20, 25, 150])
+    expect run_command("az track pass --until 2")
+      == printed("pass from -10 to 150, 3 of 5 bearings reached\nposition 20 (turn 0, encoder 20)")
 
-fn failed(exit_code: Int, message: Str) -> CommandResult {
+    scene()
+  })
+}
+
+pub fn with_journal(is_full: Bool, scene: fn()) {
+  if is_full { with_full_journal(scene) } else { with_mount(scene) }
+}
+
+// The mount is at 0, and the log is so long that the next entry brings on a checkpoint.
+pub fn with_full_journal(scene: fn()) {
+  with_entries("full log", homed_and_recovered(5_000), () => {
+    expect recovers_true_position() and not is_journal_small()
+    scene()
+  })
+}
+
+// Runs a scene with a journal of these entries, whose log is cached under `name`.
+pub fn with_entries(name: Str, entries: [Entry], scene: fn()) {
+  saved = sim.cached(name, () => log_of(entries) catch e { panic("{e}") })
+  (first, second) = bytes.try_decode<(List<u8>, List<u8>)>(saved) else panic("it was just encoded")
+  count = "{entries.size}\n"
+  files = [(first_log, first[..]), (second_log, second[..]), (count_name, count.bytes)]
+
+  with_files(files, scene)
+}
+
+// Returns the two files of a log that has these entries after its axis.
+fn log_of(entries: [Entry]) -> List<u8> {
+  with Fs, Disk, FileInfo, FileControl = FakeDisk.new() {
+    var log = wal.open_blocking("az", "journal", _ => true)
+    axis = Axis { counts_per_turn: 360, min: -540, max: 540 }
+    log.append(bytes.encode(Entry.configured(axis)))
+    for entry in entries { log.append(bytes.encode(entry)) }
+    bytes.encode((io.read(first_log), io.read(second_log)))
+  }
+}
+
+pub fn homed_and_recovered(times: Size) -> List<Entry> {
+  [Entry.homed(0)] + List.filled(times, Entry.recovered(0))
+}
+
+// Answers to expect
+
+pub fn printed(lines: Str) -> CommandResult { CommandResult { stdout: "{lines}\n" } }
+
+pub fn failed(exit_code: Int, message: Str) -> CommandResult {
   CommandResult { exit_code, stderr: "axis: {message}\n" }
 }
 
+pub fn not_homed() -> CommandResult { failed(3, "manual homing needed: the position isn't known") }
+
+pub fn no_pass() -> CommandResult { failed(1, "there's no unfinished pass") }
+
+// Looking at the mount and the journal
+
 // Where the simulated mount really is.
-fn true_position() -> Int {
+pub fn true_position() -> Int {
   text = read_file("az/simulated-mount") else return 0
   text.trim().to_int() else panic("the simulator writes a number")
 }
+
+pub fn recovers_true_position() -> Bool {
+  recovery = run_command("az recover")
+  recovery.exit_code == 0 and recovery.stdout.contains("\nposition {true_position()} (")
+}
+
+// Recovers the position, and returns how many bearings are reached if a pass is still unfinished.
+pub fn progress() -> Int? {
+  recovery = run_command("az recover")
+  expect recovery.exit_code == 0 and recovery.stdout.contains("\nposition {true_position()} (")
+  [_, pass_line, _] = recovery.stdout.lines() else return none
+  (pass_line.words().get(5) else panic("it gives the progress")).to_int()
+}
+
+pub fn journal_files() -> List<List<u8>?> {
+  (log_names + [count_name]).map(name => read_file_bytes(name))
+}
+
+pub fn is_journal_small() -> Bool {
+  log_names.all(name => {
+    (read_file_bytes(name) else []).count(byte => byte != 0) < 1_000
+  })
+}
+
+// Passes
+
+pub fn write_bearings(name: Str, bearings: [Int]) {
+  write_file(name, bearings.map(bearing => "{bearing}\n").join(""))
+}
+
+// This pass turns clockwise for three and a half turns.
+pub const too_long: List<Int> = [0, 180, 0, 180, 0, 180, 0, 180]
+
+// The mount goes out and back, so only the journal can tell how much of this pass is left.
+pub const out_and_back: List<Int> = [20, 50, 20]
+
+// Expects what's left of `out_and_back` to be visited in order, with no travel but that.
+pub fn expect_rest_of_pass(reached: Int) {
+  for index in reached..out_and_back.size {
+    travel = (out_and_back[index] - true_position()).abs()
+    step = run_command("az resume --until {index + 1} --crash-after {travel + 1}")
+    expect step.stdout.starts_with("pass from 20 to 20, {index + 1} of 3 bearings reached\n")
+    expect true_position() == out_and_back[index]
+  }
+
+  expect run_command("az resume") == no_pass()
+}
+
+// Disks that fail
+
+// Runs a command on a disk that lets `changes` changes through, and then fails `failures` in a row.
+pub fn run_on_failing_disk(command: Str, changes: Int, failures: Int) -> CommandResult {
+  main_host().edit_disk(disk => {
+    disk.failing_changes = [changes] + List.filled(failures - 1, 0)
+  })
+
+  answer = run_command("az {command}")
+  main_host().edit_disk(disk => { disk.failing_changes = [] })
+  answer
+}
+
+pub fn run_on_full_disk(command: Str) -> CommandResult {
+  scenarios.set_disk_fault(:full)
+  answer = run_command("az {command}")
+  scenarios.set_disk_fault(:ok)
+  answer
+}
+
+// Tests
 
 test "the whole turns are remembered from one run to the next" with scenarios {
   with_mount(() => {
@@ -57,9 +196,9 @@ test "a target or a path outside the limits is refused" with scenarios {
 }
 
 test "a new mount has to be homed where the encoder agrees" with scenarios {
-  scenarios.run(main, autostart: false, () => {
+  with_machine(() => {
     expect run_command(init).stdout == "journal started; home the mount before moving it\n"
-    expect run_command("az move 1") == failed(3, "manual homing needed: the position isn't known")
+    expect run_command("az move 1") == not_homed()
     expect run_command("az home 5")
       == failed(1, "the encoder reads 0, but at 5 it would read 5; the mount now needs homing")
     expect run_command("az push 360") == printed("the mount is really at 360")
@@ -75,7 +214,7 @@ test "a refused homing doesn't leave the old position in force" with scenarios {
 
     refusal = run_command("az move 540")
     expect true_position() == 760
-    expect refusal == failed(3, "manual homing needed: the position isn't known")
+    expect refusal == not_homed()
   })
 }
 
@@ -109,7 +248,7 @@ test "a typo in home gives up the old position" with scenarios {
     expect run_command("az push 360").exit_code == 0
     expect run_command("az home 36O")
       == failed(2, "home takes one POSITION, an integer; the mount now needs homing")
-    expect run_command("az move 540") == failed(3, "manual homing needed: the position isn't known")
+    expect run_command("az move 540") == not_homed()
     expect true_position() == 360
   })
 }
@@ -177,7 +316,7 @@ test "asking for help, or a wrong use of another command, changes nothing" with 
 }
 
 test "with no journal, a wrong use of home creates nothing" with scenarios {
-  scenarios.run(main, autostart: false, () => {
+  with_machine(() => {
     expect run_command("az home 36O") == failed(2, "no journal here; run init")
     expect not main_host().edit_disk(disk => disk.is_folder("az"))
   })
@@ -191,7 +330,7 @@ test "a home that can't open or write the journal says what that may leave" with
     failure = match each(0..3) {
       0 => run_on_full_disk("home {position}")
       1 => {
-        main_host().edit_disk(disk => { disk.denied = [each("az/journal.0", "az/journal.count")] })
+        main_host().edit_disk(disk => { disk.denied = [each(first_log, count_name)] })
         run_command("az home {position}")
       }
       else => {
@@ -316,7 +455,7 @@ test "trying out readings doesn't put a mount that never moved on another turn" 
 }
 
 test "a tolerance is from 0 to a quarter turn, rounded down" with scenarios {
-  scenarios.run(main, autostart: false, () => {
+  with_machine(() => {
     start = "init --counts-per-turn 363 --min -540 --max 540 --tolerance"
     for counts in [-1, 91, Int.max_value(), Int.min_value()] {
       expect run_command("az {start} {counts}")
@@ -324,7 +463,7 @@ test "a tolerance is from 0 to a quarter turn, rounded down" with scenarios {
     }
 
     expect run_command("az {start} 1.5").exit_code == 2
-    expect read_file("az/journal.0") is none
+    expect read_file(first_log) is none
     expect run_command("az {start} 90").exit_code == 0
     expect run_command("el {start} 0").exit_code == 0
   })
@@ -346,7 +485,7 @@ test "a reading is accepted up to the tolerance beyond an open leg" with scenari
     expect run_command("az home 760")
       == failed(1, "760 is outside the cable wrap limits, -540 to 540; the mount now needs homing")
 
-    expect run_command("az move 540") == failed(3, "manual homing needed: the position isn't known")
+    expect run_command("az move 540") == not_homed()
   })
 }
 
@@ -401,11 +540,6 @@ test "pointing is refused the way that passes a limit, and allowed the other way
   })
 }
 
-fn recovers_true_position() -> Bool {
-  recovery = run_command("az recover")
-  recovery.exit_code == 0 and recovery.stdout.contains("\nposition {true_position()} (")
-}
-
 test "whatever fails during a slew, the restart finds the true position" with scenarios {
   with_tolerance(each(none, 0), () => {
     simulate(() => { _ = run_command("az move 400 --via -20") })
@@ -419,49 +553,6 @@ test "whatever fails during a recovery, the next one finds the true position" wi
     expect run_command("az move 500 --crash-after 400").exit_code == 5
     simulate(() => { _ = run_command("az recover") })
     expect true_position() == 400 and recovers_true_position()
-  })
-}
-
-// Returns the two files of a log that has these entries after its axis.
-fn log_of(entries: [Entry]) -> List<u8> {
-  with Fs, Disk, FileInfo, FileControl = FakeDisk.new() {
-    var log = wal.open_blocking("az", "journal", _ => true)
-    axis = Axis { counts_per_turn: 360, min: -540, max: 540 }
-    log.append(bytes.encode(Entry.configured(axis)))
-    for entry in entries { log.append(bytes.encode(entry)) }
-    bytes.encode((io.read("az/journal.0"), io.read("az/journal.1")))
-  }
-}
-
-// Runs a scene with a journal of these entries, whose log is cached under `name`.
-fn with_entries(name: Str, entries: [Entry], scene: fn()) {
-  saved = sim.cached(name, () => log_of(entries) catch e { panic("{e}") })
-  (first, second) = bytes.try_decode<(List<u8>, List<u8>)>(saved) else panic("it was just encoded")
-  count = "{entries.size}\n"
-  files = [
-    ("az/journal.0", first[..]),
-    ("az/journal.1", second[..]),
-    ("az/journal.count", count.bytes),
-  ]
-
-  scenarios.run(main, autostart: false, files: files, scene)
-}
-
-fn homed_and_recovered(times: Size) -> List<Entry> {
-  [Entry.homed(0)] + List.filled(times, Entry.recovered(0))
-}
-
-// The mount is at 0, and the log is so long that the next entry brings on a checkpoint.
-fn with_full_journal(scene: fn()) {
-  with_entries("full log", homed_and_recovered(5_000), () => {
-    expect recovers_true_position() and not is_journal_small()
-    scene()
-  })
-}
-
-fn is_journal_small() -> Bool {
-  ["az/journal.0", "az/journal.1"].all(name => {
-    (read_file_bytes(name) else []).count(byte => byte != 0) < 1_000
   })
 }
 
@@ -513,7 +604,7 @@ test "whatever fails in a checkpoint, a journaled disagreement lasts" with scena
 // These two don't use check_all_or_nothing, which would take the log's notice that it has trimmed a
 // torn write for a change of state.
 test "whatever fails, a journal is started completely or not at all" with scenarios {
-  scenarios.run(main, autostart: false, () => {
+  with_machine(() => {
     first_try = simulate(() => run_command(init))
     if first_try.exit_code != 0 and run_command("az recover").exit_code == 2 {
       expect run_command(init).exit_code == 0
@@ -526,7 +617,7 @@ test "whatever fails, a journal is started completely or not at all" with scenar
 }
 
 test "whatever fails, the mount is homed completely or not at all" with scenarios {
-  scenarios.run(main, autostart: false, () => {
+  with_machine(() => {
     expect run_command(init).exit_code == 0
     first_try = simulate(() => run_command("az home 0"))
     if first_try.exit_code != 0 and run_command("az recover").exit_code == 3 {
@@ -553,24 +644,19 @@ test "whatever fails, a homing is only refused once the old position is gone" wi
 // the controller even if the count is no help.
 fn for_each_damaged_byte(check: fn()) {
   power_loss()
-  count = if each(true, false) {
-    read_file("az/journal.count") else panic("it has a count")
-  } else {
-    "0"
-  }
+  count = if each(true, false) { read_file(count_name) else panic("it has a count") } else { "0" }
 
-  names = ["az/journal.0", "az/journal.1"]
-  intact = names.map(name => read_file_bytes(name) else panic("the log has two files"))
+  intact = log_names.map(name => read_file_bytes(name) else panic("the log has two files"))
   for file, contents in intact {
     // The zeros at the end are only reserved space.
     for at in 0..=(contents.find_last_where(byte => byte != 0) else 0) {
       var damaged = copy contents
       damaged[at] ^= 1
-      for other, name in names {
+      for other, name in log_names {
         write_file(name, if other == file { damaged } else { intact[other] })
       }
 
-      write_file("az/journal.count", count)
+      write_file(count_name, count)
       check()
     }
   }
@@ -610,10 +696,10 @@ test "a damaged byte after a crash never puts the mount on the wrong turn" with 
 test "a damaged journal stops the mount until it's replaced and homed" with scenarios {
   with_mount(() => {
     expect run_command("az move 400").exit_code == 0
-    for name in ["az/journal.0", "az/journal.1"] { write_file(name, "garbage") }
+    for name in log_names { write_file(name, "garbage") }
     expect run_command("az move 0") == damaged()
 
-    for name in ["az/journal.0", "az/journal.1", "az/journal.count"] { remove_file(name) }
+    for name in log_names + [count_name] { remove_file(name) }
     expect run_command(init).exit_code == 0
     expect run_command("az home 400").exit_code == 0
     expect true_position() == 400 and recovers_true_position()
@@ -623,10 +709,10 @@ test "a damaged journal stops the mount until it's replaced and homed" with scen
 test "a journal whose last entries are wiped is damaged" with scenarios {
   with_mount(() => {
     expect run_command("az move 500").exit_code == 0
-    var contents = read_file_bytes("az/journal.0") else panic("a short log is in its first file")
+    var contents = read_file_bytes(first_log) else panic("a short log is in its first file")
     end = contents.find_last_where(byte => byte != 0) else panic("it has entries")
     for at in end - 150..=end { contents[at] = 0 }
-    write_file("az/journal.0", contents)
+    write_file(first_log, contents)
 
     refusal = run_command("az move 540")
     expect true_position() == 500
@@ -756,8 +842,8 @@ fn play(event: Event) {
 // Loses the last `size` bytes that the log has written. They're overwritten with `filler`, or cut
 // off if that's none.
 fn lose_end_of_log(size: Int, filler: u8?) {
-  names = ["az/journal.0", "az/journal.1"]
-  in_use = names.max_by(name => (read_file_bytes(name) else []).size) else panic("there are two")
+  in_use =
+    log_names.max_by(name => (read_file_bytes(name) else []).size) else panic("there are two")
   var contents = read_file_bytes(in_use) else panic("the log has two files")
   end = 1 + (contents.find_last_where(byte => byte != 0) else panic("it has entries"))
   start = max(end - size, 0)
@@ -792,17 +878,6 @@ test "however much of the log's end is lost, the mount is found truly or not at 
     }
   })
 }
-
-fn with_journal(is_full: Bool, scene: fn()) {
-  if is_full { with_full_journal(scene) } else { with_mount(scene) }
-}
-
-fn write_bearings(name: Str, bearings: [Int]) {
-  write_file(name, bearings.map(bearing => "{bearing}\n").join(""))
-}
-
-// This pass turns clockwise for three and a half turns.
-const too_long: List<Int> = [0, 180, 0, 180, 0, 180, 0, 180]
 
 test "a plan is made from where the mount is found, and moves nothing" with scenarios {
   with_mount(() => {
@@ -866,27 +941,6 @@ test "a file that's empty, too long, not text or unreadable is wrong usage" with
       expect refusal.exit_code == 2 and refusal.stderr.contains("the bearings can't be read")
     }
   })
-}
-
-// Runs a scene with the mount at 20, and the first three bearings of this pass reached.
-fn with_pass(scene: fn()) {
-  with_tolerance(10, () => {
-    write_bearings("pass", [350, 20, 20, 25, 150])
-    expect run_command("az track pass --until 2")
-      == printed("pass from -10 to 150, 3 of 5 bearings reached\nposition 20 (turn 0, encoder 20)")
-
-    scene()
-  })
-}
-
-fn no_pass() -> CommandResult { failed(1, "there's no unfinished pass") }
-
-// Recovers the position, and returns how many bearings are reached if a pass is still unfinished.
-fn progress() -> Int? {
-  recovery = run_command("az recover")
-  expect recovery.exit_code == 0 and recovery.stdout.contains("\nposition {true_position()} (")
-  [_, pass_line, _] = recovery.stdout.lines() else return none
-  (pass_line.words().get(5) else panic("it gives the progress")).to_int()
 }
 
 test "a real recovery reaches a bearing, and a simulated one doesn't" with scenarios {
@@ -1216,7 +1270,7 @@ fn run_order(order: Order) -> CommandResult {
     }
     :home => run_command("az home {true_position()}")
     :lose_count => {
-      remove_file("az/journal.count")
+      remove_file(count_name)
       run_command("az push 0")
     }
     :limits(min, max) => run_command(
@@ -1257,21 +1311,6 @@ test "a change of limits anywhere in a pass matches the model" with scenarios {
   crash_after = each(0..5)
   (min, max): (Stop?, Stop?) = each((-1, 2), (0, none), (1, none), (2, 2), (none, 1), (none, 0))
   with_mount(() => expect_as_model([:track([5, 1, 2], none, crash_after), :limits(min, max)]))
-}
-
-// The mount goes out and back, so only the journal can tell how much of this pass is left.
-const out_and_back: List<Int> = [20, 50, 20]
-
-// Expects what's left of `out_and_back` to be visited in order, with no travel but that.
-fn expect_rest_of_pass(reached: Int) {
-  for index in reached..out_and_back.size {
-    travel = (out_and_back[index] - true_position()).abs()
-    step = run_command("az resume --until {index + 1} --crash-after {travel + 1}")
-    expect step.stdout.starts_with("pass from 20 to 20, {index + 1} of 3 bearings reached\n")
-    expect true_position() == out_and_back[index]
-  }
-
-  expect run_command("az resume") == no_pass()
 }
 
 test "a crash at any count of a pass leaves just the bearings that remain" with scenarios {
@@ -1338,10 +1377,6 @@ test "two commands at once in a pass act as if one ran after the other" with sce
   })
 }
 
-fn journal_files() -> List<List<u8>?> {
-  ["0", "1", "count"].map(ending => read_file_bytes("az/journal.{ending}"))
-}
-
 test "showing the limits doesn't read the encoder, and changes nothing" with scenarios {
   mount = each("45", "180", "north")
   with_pass(() => {
@@ -1354,7 +1389,7 @@ test "showing the limits doesn't read the encoder, and changes nothing" with sce
 }
 
 test "showing the limits needs a journal, but no homing" with scenarios {
-  scenarios.run(main, autostart: false, () => {
+  with_machine(() => {
     expect run_command("az limits") == failed(2, "no journal here; run init")
     expect run_command(init).exit_code == 0
     expect run_command("az limits") == printed("limits -540 to 540")
@@ -1362,7 +1397,7 @@ test "showing the limits needs a journal, but no homing" with scenarios {
 }
 
 test "limits are changed before and after homing, if they leave the mount inside" with scenarios {
-  scenarios.run(main, autostart: false, () => {
+  with_machine(() => {
     expect run_command("{init} --tolerance 10").stdout
       == "journal started; home the mount before moving it\n"
     expect run_command("az limits --min -400") == printed("limits -400 to 540")
@@ -1499,7 +1534,7 @@ test "whatever fails, a change leaves one pair of limits, and needs no homing" w
 }
 
 test "whatever fails, a change before homing leaves one pair of limits" with scenarios {
-  scenarios.run(main, autostart: false, () => {
+  with_machine(() => {
     expect run_command(init).exit_code == 0
     change = simulate(() => run_command("az limits --min 600 --max 700"))
     expect_one_pair(change, "600 to 700")
@@ -1561,24 +1596,6 @@ test "a change of limits and another command at once act as if one ran after the
 fn with_log_at_end_of_block(scene: fn()) {
   pass = Pass { positions: [0] + List.filled(16, 1) + [100] }
   with_entries("end of block", homed_and_recovered(184) + [:pass_started(pass)], scene)
-}
-
-// Runs a command on a disk that lets `changes` changes through, and then fails `failures` in a row.
-fn run_on_failing_disk(command: Str, changes: Int, failures: Int) -> CommandResult {
-  main_host().edit_disk(disk => {
-    disk.failing_changes = [changes] + List.filled(failures - 1, 0)
-  })
-
-  answer = run_command("az {command}")
-  main_host().edit_disk(disk => { disk.failing_changes = [] })
-  answer
-}
-
-fn run_on_full_disk(command: Str) -> CommandResult {
-  scenarios.set_disk_fault(:full)
-  answer = run_command("az {command}")
-  scenarios.set_disk_fault(:ok)
-  answer
 }
 
 // Runs a command whose entry can be neither synced nor removed, and returns its exit code.
@@ -1688,15 +1705,14 @@ test "a journal that has lost its count needs homing, even after a change of lim
     with scenarios {
   with_tolerance(10, () => {
     expect run_command("az move 360").exit_code == 0
-    remove_file("az/journal.count")
-    contents = read_file_bytes("az/journal.0") else panic("a short log is in its first file")
-    write_file("az/journal.0", contents[..73])
+    remove_file(count_name)
+    contents = read_file_bytes(first_log) else panic("a short log is in its first file")
+    write_file(first_log, contents[..73])
 
-    needs_homing = failed(3, "manual homing needed: the position isn't known")
-    if each(false, true) { expect run_command("az recover") == needs_homing }
+    if each(false, true) { expect run_command("az recover") == not_homed() }
     expect run_command("az limits") == printed("limits -540 to 540")
     expect run_command("az limits --min 100") == printed("limits 100 to 540")
-    expect run_command("az move 540") == needs_homing and true_position() == 360
+    expect run_command("az move 540") == not_homed() and true_position() == 360
 
     expect run_command("az home 360").exit_code == 0
     expect run_command("az move 540").exit_code == 0 and true_position() == 540
@@ -1705,9 +1721,9 @@ test "a journal that has lost its count needs homing, even after a change of lim
 
 test "putting a lost count back doesn't end the need for homing" with scenarios {
   with_mount(() => {
-    remove_file("az/journal.count")
+    remove_file(count_name)
     expect run_command("az move 10").exit_code == 3
-    write_file("az/journal.count", "1\n")
+    write_file(count_name, "1\n")
     expect run_command("az move 10").exit_code == 3
   })
 }
@@ -1720,7 +1736,7 @@ test "without its count, no part of a log moves the mount" (
 ) with scenarios {
   with_pass(() => {
     for event in history { play(event) }
-    remove_file("az/journal.count")
+    remove_file(count_name)
     if size is some(lost) { lose_end_of_log(lost, none) }
 
     for order in orders.filter(order => order is not :home | :push_and_recover(_)) {
@@ -1738,7 +1754,7 @@ test "whatever fails once the count is lost, only homing ends that, and no pass 
   with_journal(has_checkpoint, () => {
     write_bearings("pass", [0, 100])
     if not has_checkpoint { expect run_command("az track pass --until 1").exit_code == 0 }
-    remove_file("az/journal.count")
+    remove_file(count_name)
     _ = simulate(() => run_command("az {command}"))
     power_loss()
 
@@ -1761,12 +1777,11 @@ fn damaged() -> CommandResult {
 test "init doesn't start afresh on a journal whose logs are emptied, cut or gone" with scenarios {
   with_tolerance(10, () => {
     expect run_command("az limits --max 200").exit_code == 0
-    contents = read_file_bytes("az/journal.0") else panic("a short log is in its first file")
-    logs = ["az/journal.0", "az/journal.1"]
+    contents = read_file_bytes(first_log) else panic("a short log is in its first file")
     match each(0..3) {
-      0 => for name in logs { write_file(name, "") }
-      1 => write_file("az/journal.0", contents[..20])
-      else => for name in logs { remove_file(name) }
+      0 => for name in log_names { write_file(name, "") }
+      1 => write_file(first_log, contents[..20])
+      else => for name in log_names { remove_file(name) }
     }
 
     for command in [init, "az limits", init] {
@@ -1774,19 +1789,19 @@ test "init doesn't start afresh on a journal whose logs are emptied, cut or gone
       expect refusal.exit_code == 4 and refusal.stderr.ends_with(damaged().stderr)
     }
 
-    for name in logs { remove_file(name) }
+    for name in log_names { remove_file(name) }
     expect run_command(init) == damaged() and journal_files() == [none, none, copy "2\n".bytes]
 
-    remove_file("az/journal.count")
+    remove_file(count_name)
     expect run_command(init).exit_code == 0 and run_command("az move 10").exit_code == 3
   })
 }
 
 test "an init that stopped before its first entry can be run again" with scenarios {
   has_logs = each(false, true)
-  scenarios.run(main, autostart: false, files: [("az/journal.count", "0\n".bytes)], () => {
+  with_files([(count_name, "0\n".bytes)], () => {
     if has_logs {
-      for name in ["az/journal.0", "az/journal.1"] { write_file(name, "") }
+      for name in log_names { write_file(name, "") }
     }
 
     expect run_command("az limits").exit_code == 2
@@ -1795,7 +1810,7 @@ test "an init that stopped before its first entry can be run again" with scenari
 }
 
 test "a DIR that's a file has no journal" with scenarios {
-  scenarios.run(main, autostart: false, files: [("az", "0\n".bytes)], () => {
+  with_files([("az", "0\n".bytes)], () => {
     expect run_command("az limits") == failed(2, "no journal here; run init")
   })
 }
@@ -1831,17 +1846,17 @@ const every_command: List<Text> = [
 ]
 
 test "whatever happens to the logs, the limits are kept or every command calls them damaged" (
-  first_log: Harm,
-  second_log: Harm,
+  first_harm: Harm,
+  second_harm: Harm,
   has_checkpoint: Bool,
   is_init_first: Bool,
 ) with scenarios {
   with_journal(has_checkpoint, () => {
     write_bearings("pass", [10])
     expect run_command("az limits --max 200").exit_code == 0
-    count = read_file("az/journal.count")
-    do_harm("az/journal.0", first_log)
-    do_harm("az/journal.1", second_log)
+    count = read_file(count_name)
+    do_harm(first_log, first_harm)
+    do_harm(second_log, second_harm)
 
     if run_command(if is_init_first { init } else { "az limits" }).exit_code != 4 {
       expect run_command("az limits") == printed("limits -540 to 200")
@@ -1853,7 +1868,7 @@ test "whatever happens to the logs, the limits are kept or every command calls t
       expect refusal.exit_code == 4 and refusal.stderr.ends_with(damaged().stderr)
     }
 
-    expect read_file("az/journal.count") == count and true_position() == 0
+    expect read_file(count_name) == count and true_position() == 0
   })
 }
 
@@ -1885,7 +1900,7 @@ test "an option that's given twice is wrong usage, and changes nothing" with sce
 }
 
 test "only --via may be given twice, and a typo in home stops the next move" with scenarios {
-  scenarios.run(main, autostart: false, () => {
+  with_machine(() => {
     expect run_command("{init} --tolerance 10").exit_code == 0
     expect run_command("az limits --min -200 --min 0")
       == failed(2, "--min was given twice (see --help)")
