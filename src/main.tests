@@ -9,7 +9,6 @@ import server/scenarios {
   CommandResult, check_concurrent, main_host, power_loss, read_file, read_file_bytes, remove_file,
   run_command, write_file,
 }
-import ./tests/station { Orders, run_order }
 
 pub const init = "az init --counts-per-turn 360 --min -540 --max 540"
 
@@ -17,6 +16,9 @@ pub const first_log = "az/journal.0"  // A log starts in this file, and a checkp
 pub const second_log = "az/journal.1"
 pub const log_names: List<Text> = [first_log, second_log]
 pub const count_name = "az/journal.count"
+
+pub type Angle = Int where -600 <= it <= 600
+pub type Gust = Int where -135 < it < 135
 
 // Scenes to start a test in
 
@@ -578,16 +580,6 @@ test "whatever fails in a slew's checkpoint, the restart finds the true position
   })
 }
 
-test "a checkpoint keeps a disagreement, even through a damaged byte" with scenarios {
-  with_full_journal(() => {
-    expect run_command("az recover --encoder 180").exit_code == 3
-    expect is_journal_small()
-    for_each_damaged_byte(() => {
-      expect run_command("az move 10").exit_code is 3 | 4 and true_position() == 0
-    })
-  })
-}
-
 test "whatever fails in a checkpoint, a journaled disagreement lasts" with scenarios {
   with_full_journal(() => {
     refusal = simulate(() => run_command("az recover --encoder 180"))
@@ -641,86 +633,6 @@ test "whatever fails, a homing is only refused once the old position is gone" wi
   })
 }
 
-// Runs `check` once for each byte of the log, with just that byte damaged. One byte mustn't mislead
-// the controller even if the count is no help.
-fn for_each_damaged_byte(check: fn()) {
-  power_loss()
-  count = if each(true, false) { read_file(count_name) else panic("it has a count") } else { "0" }
-
-  intact = log_names.map(name => read_file_bytes(name) else panic("the log has two files"))
-  for file, contents in intact {
-    // The zeros at the end are only reserved space.
-    for at in 0..=(contents.find_last_where(byte => byte != 0) else 0) {
-      var damaged = copy contents
-      damaged[at] ^= 1
-      for other, name in log_names {
-        write_file(name, if other == file { damaged } else { intact[other] })
-      }
-
-      write_file(count_name, count)
-      check()
-    }
-  }
-}
-
-test "a damaged byte in the journal never brings back a turn that homing corrected" with scenarios {
-  with_mount(() => {
-    expect run_command("az push 360").exit_code == 0
-    expect run_command("az home 360").exit_code == 0
-    for_each_damaged_byte(() => {
-      recovery = run_command("az recover")
-      expect recovery.exit_code is 3 | 4 or recovery.stdout.contains("\nposition 360 (")
-    })
-  })
-}
-
-test "a damaged byte never undoes a disagreement or a refused homing" with scenarios {
-  (command, exit_code) = each(("recover --encoder 180", 3), ("home 760", 1), ("home 36O", 2))
-  with_mount(() => {
-    expect run_command("az {command}").exit_code == exit_code
-    for_each_damaged_byte(() => {
-      expect run_command("az move 10").exit_code is 3 | 4 and true_position() == 0
-    })
-  })
-}
-
-test "a damaged byte after a crash never puts the mount on the wrong turn" with scenarios {
-  with_mount(() => {
-    expect run_command("az move 500 --crash-after 450").exit_code == 5
-    for_each_damaged_byte(() => {
-      recovery = run_command("az recover")
-      expect recovery.exit_code == 4 or recovery.stdout.contains("\nposition 450 (")
-    })
-  })
-}
-
-test "a damaged journal stops the mount until it's replaced and homed" with scenarios {
-  with_mount(() => {
-    expect run_command("az move 400").exit_code == 0
-    for name in log_names { write_file(name, "garbage") }
-    expect run_command("az move 0") == damaged()
-
-    for name in log_names + [count_name] { remove_file(name) }
-    expect run_command(init).exit_code == 0
-    expect run_command("az home 400").exit_code == 0
-    expect true_position() == 400 and recovers_true_position()
-  })
-}
-
-test "a journal whose last entries are wiped is damaged" with scenarios {
-  with_mount(() => {
-    expect run_command("az move 500").exit_code == 0
-    var contents = read_file_bytes(first_log) else panic("a short log is in its first file")
-    end = contents.find_last_where(byte => byte != 0) else panic("it has entries")
-    for at in end - 150..=end { contents[at] = 0 }
-    write_file(first_log, contents)
-
-    refusal = run_command("az move 540")
-    expect true_position() == 500
-    expect refusal.exit_code == 4 and refusal.stderr.contains("the journal is damaged")
-  })
-}
-
 table Concurrent | arguments: Str {
   move_out       | "az move 100"
   move_back      | "az move -10"
@@ -739,8 +651,6 @@ test "two commands at once act as if one ran after the other" (
   })
 }
 
-type Angle = Int where -600 <= it <= 600
-type Gust = Int where -135 < it < 135
 type Step = move(Angle) | crash(target: Angle, after: u8, gust: Gust)
 
 // The model is just the true position. A gust turns the mount while the controller is down.
@@ -807,75 +717,6 @@ test "with a tolerance, a push after a crash matches a simple model" (
       expect recovery.exit_code == 0 and recovery.stdout.contains("\nposition {only} (")
     } else {
       expect recovery.exit_code == 3 and recovery.stderr.contains("tolerance")
-    }
-  })
-}
-
-// Each of these leaves the journal knowing where the mount is, or knowing that it needs homing.
-type Event =
-  | move(Angle)
-  | crash(target: Angle, after: u8)
-  | drift(Gust)
-  | half_turn_and_back
-  | whole_turn_and_home
-
-type History = List<Event> where it.size <= 6
-
-fn play(event: Event) {
-  inward = if true_position() > 0 { -1 } else { 1 }
-  commands = match event {
-    :move(target) => ["move {target}"]
-    :crash(target, after) => ["move {target} --crash-after {3 * Int(after)}"]
-    :drift(counts) => ["push {counts}", "recover"]
-    :half_turn_and_back => [
-      "recover",
-      "push {180 * inward}",
-      "recover",
-      "push {-180 * inward}",
-      "recover",
-    ]
-    :whole_turn_and_home => ["push {360 * inward}", "home {true_position() + 360 * inward}"]
-  }
-
-  for command in commands { _ = run_command("az {command}") }
-}
-
-// Loses the last `size` bytes that the log has written. They're overwritten with `filler`, or cut
-// off if that's none.
-fn lose_end_of_log(size: Int, filler: u8?) {
-  in_use =
-    log_names.max_by(name => (read_file_bytes(name) else []).size) else panic("there are two")
-  var contents = read_file_bytes(in_use) else panic("the log has two files")
-  end = 1 + (contents.find_last_where(byte => byte != 0) else panic("it has entries"))
-  start = max(end - size, 0)
-  if filler is some(byte) {
-    for at in start..end { contents[at] = byte }
-  } else {
-    contents.truncate(start)
-  }
-
-  write_file(in_use, contents)
-}
-
-type LostBytes = Int where 1 <= it <= 400
-
-test "however much of the log's end is lost, the mount is found truly or not at all" (
-  history: History,
-  size: LostBytes,
-  filler: u8?,
-  has_checkpoint: Bool,
-) with scenarios {
-  with_journal(has_checkpoint, () => {
-    for event in history { play(event) }
-    needs_homing = run_command("az point 0 --crash-after 0").exit_code == 3
-    lose_end_of_log(size, filler)
-
-    recovery = run_command("az recover")
-    if recovery.exit_code == 0 {
-      expect not needs_homing and recovery.stdout.contains("\nposition {true_position()} (")
-    } else {
-      expect recovery.exit_code == 4 and recovery.stderr.contains("the journal is damaged")
-        or recovery.exit_code == 3 and needs_homing
     }
   })
 }
@@ -1161,23 +1002,6 @@ test "whatever fails, a move only turns the mount once the pass is gone" with sc
   })
 }
 
-test "losing the log's end doesn't bring back a pass that's over" with scenarios {
-  command = each("move 20", "track here", "resume")
-  with_pass(() => {
-    write_bearings("here", [20])
-    expect run_command("az {command}").exit_code == 0
-    position = true_position()
-    size = each(1, 10, 20, 40, 100)
-    lose_end_of_log(size, each(none, 0))
-
-    // The log's last 17 bytes are a mark of its own, and not an entry.
-    (exit_code, why) = if size < 17 { (1, "no unfinished pass") } else { (4, "journal is damaged") }
-    refusal = run_command("az resume")
-    expect refusal.exit_code == exit_code and refusal.stderr.contains(why)
-    expect true_position() == position
-  })
-}
-
 test "two commands at once in a pass act as if one ran after the other" with scenarios {
   second = each("az resume", "az resume --until 4", "az track pass --until 1", "az move 0")
   with_pass(() => {
@@ -1374,21 +1198,6 @@ test "a change that the disk refuses is the journal's failure" with scenarios {
   })
 }
 
-test "losing the log's end doesn't bring back the old limits" with scenarios {
-  size = each(1, 10, 20, 40, 100)
-  has_checkpoint = each(false, true)
-  with_journal(has_checkpoint, () => {
-    expect run_command("az limits --max 10").exit_code == 0
-    lose_end_of_log(size, each(none, 0))
-
-    // The log has its 17-byte mark after an entry that's appended, but not after a checkpoint.
-    is_intact = size < 17 and not has_checkpoint
-    (exit_code, why) = if is_intact { (1, "-540 to 10") } else { (4, "journal is damaged") }
-    refusal = run_command("az move 11")
-    expect refusal.exit_code == exit_code and refusal.stderr.contains(why)
-  })
-}
-
 test "a change of limits and another command at once act as if one ran after the other"
     with scenarios {
   second = each("az limits --min -50", "az limits --min 60", "az move 100", "az limits")
@@ -1510,102 +1319,6 @@ test "a home that one disk error stops doesn't end the need for homing" with sce
   })
 }
 
-test "a journal that has lost its count needs homing, even after a change of limits"
-    with scenarios {
-  with_tolerance(10, () => {
-    expect run_command("az move 360").exit_code == 0
-    remove_file(count_name)
-    contents = read_file_bytes(first_log) else panic("a short log is in its first file")
-    write_file(first_log, contents[..73])
-
-    if each(false, true) { expect run_command("az recover") == not_homed() }
-    expect run_command("az limits") == printed("limits -540 to 540")
-    expect run_command("az limits --min 100") == printed("limits 100 to 540")
-    expect run_command("az move 540") == not_homed() and true_position() == 360
-
-    expect run_command("az home 360").exit_code == 0
-    expect run_command("az move 540").exit_code == 0 and true_position() == 540
-  })
-}
-
-test "putting a lost count back doesn't end the need for homing" with scenarios {
-  with_mount(() => {
-    remove_file(count_name)
-    expect run_command("az move 10").exit_code == 3
-    write_file(count_name, "1\n")
-    expect run_command("az move 10").exit_code == 3
-  })
-}
-
-// A damaged log may be refused outright, so this only expects that the mount stays where it is.
-test "without its count, no part of a log moves the mount" (
-  history: History,
-  size: LostBytes?,
-  orders: Orders,
-) with scenarios {
-  with_pass(() => {
-    for event in history { play(event) }
-    remove_file(count_name)
-    if size is some(lost) { lose_end_of_log(lost, none) }
-
-    for order in orders.filter(order => order is not :home | :push_and_recover(_)) {
-      position = true_position()
-      answer = run_order(order)
-      expect true_position() == position and not answer.stdout.contains("position")
-    }
-  })
-}
-
-test "whatever fails once the count is lost, only homing ends that, and no pass comes back"
-    with scenarios {
-  command = each("limits --max 50", "recover", "home 5", "home 0")
-  has_checkpoint = each(false, true)
-  with_journal(has_checkpoint, () => {
-    write_bearings("pass", [0, 100])
-    if not has_checkpoint { expect run_command("az track pass --until 1").exit_code == 0 }
-    remove_file(count_name)
-    _ = simulate(() => run_command("az {command}"))
-    power_loss()
-
-    if command != "home 0" or run_command("az recover").exit_code != 0 {
-      expect run_command("az move 10").exit_code == 3
-      expect run_command("az home 0").exit_code == 0
-    }
-
-    expect run_command("az resume") == no_pass() and true_position() == 0
-  })
-}
-
-fn damaged() -> CommandResult {
-  failed(
-    4,
-    "the journal is damaged; move journal.0, journal.1 and journal.count aside, run init, and home the mount",
-  )
-}
-
-test "init doesn't start afresh on a journal whose logs are emptied, cut or gone" with scenarios {
-  with_tolerance(10, () => {
-    expect run_command("az limits --max 200").exit_code == 0
-    contents = read_file_bytes(first_log) else panic("a short log is in its first file")
-    match each(0..3) {
-      0 => for name in log_names { write_file(name, "") }
-      1 => write_file(first_log, contents[..20])
-      else => for name in log_names { remove_file(name) }
-    }
-
-    for command in [init, "az limits", init] {
-      refusal = run_command(command)
-      expect refusal.exit_code == 4 and refusal.stderr.ends_with(damaged().stderr)
-    }
-
-    for name in log_names { remove_file(name) }
-    expect run_command(init) == damaged() and journal_files() == [none, none, copy "2\n".bytes]
-
-    remove_file(count_name)
-    expect run_command(init).exit_code == 0 and run_command("az move 10").exit_code == 3
-  })
-}
-
 test "an init that stopped before its first entry can be run again" with scenarios {
   has_logs = each(false, true)
   with_files([(count_name, "0\n".bytes)], () => {
@@ -1621,63 +1334,6 @@ test "an init that stopped before its first entry can be run again" with scenari
 test "a DIR that's a file has no journal" with scenarios {
   with_files([("az", "0\n".bytes)], () => {
     expect run_command("az limits") == failed(2, "no journal here; run init")
-  })
-}
-
-type KeptBytes = Int where 0 <= it <= 200
-type Harm = unharmed | removed | cut(KeptBytes) | zeroed_from(KeptBytes)
-
-fn do_harm(name: Str, harm: Harm) {
-  var contents = read_file_bytes(name) else panic("the log has two files")
-  match harm {
-    :unharmed => return
-    :removed => return remove_file(name)
-    :cut(size) => contents.truncate(size)
-    :zeroed_from(start) => for at in start..contents.size { contents[at] = 0 }
-  }
-
-  write_file(name, contents)
-}
-
-const every_command: List<Text> = [
-  "init --counts-per-turn 360 --min -540 --max 540",
-  "limits",
-  "limits --max 540",
-  "home 0",
-  "home 36O",
-  "move 10",
-  "point 10",
-  "track pass",
-  "plan pass",
-  "resume",
-  "recover",
-  "push 1",
-]
-
-test "whatever happens to the logs, the limits are kept or every command calls them damaged" (
-  first_harm: Harm,
-  second_harm: Harm,
-  has_checkpoint: Bool,
-  is_init_first: Bool,
-) with scenarios {
-  with_journal(has_checkpoint, () => {
-    write_bearings("pass", [10])
-    expect run_command("az limits --max 200").exit_code == 0
-    count = read_file(count_name)
-    do_harm(first_log, first_harm)
-    do_harm(second_log, second_harm)
-
-    if run_command(if is_init_first { init } else { "az limits" }).exit_code != 4 {
-      expect run_command("az limits") == printed("limits -540 to 200")
-      return
-    }
-
-    for command in every_command {
-      refusal = run_command("az {command}")
-      expect refusal.exit_code == 4 and refusal.stderr.ends_with(damaged().stderr)
-    }
-
-    expect read_file(count_name) == count and true_position() == 0
   })
 }
 
