@@ -17,37 +17,67 @@ fn damaged() -> CommandResult {
 }
 
 type KeptBytes = Int where 0 <= it <= 200
-type Harm = unharmed | removed | cut(KeptBytes) | zeroed_from(KeptBytes)
-
 type LostBytes = Int where 1 <= it <= 400
 
+// What can happen to one file of the log.
+type Harm =
+  | unharmed
+  | removed
+  | cut(KeptBytes)
+  | zeroed_from(KeptBytes)
+  | end_lost(LostBytes, filler: u8?)  // the last bytes written are overwritten, or else cut off
+  | bit_flipped(at: Size)
+  | garbage
+
+// These can be done to either file, even one with nothing in it.
+type Ruin = Harm where it is :unharmed | :removed | :cut(_) | :zeroed_from(_)
+
+// An entry that's appended is followed by a mark of the log's own, which is this long.
+const mark_bytes = 17
+
+// In the log that `with_tolerance(10, …)` leaves, the entry for the axis has this byte in it, and
+// the one for homing at 0 ends after this many.
+const inside_first_entry = 20
+const end_of_homing = 73
+
+fn read_log(name: Str) -> List<u8> { read_file_bytes(name) else panic("the log has two files") }
+
+// The zeros at the end of a file are only reserved space.
+fn written_size(contents: [u8]) -> Size {
+  contents.find_last_where(byte => byte != 0).map(at => at + 1) else 0
+}
+
 fn do_harm(name: Str, harm: Harm) {
-  var contents = read_file_bytes(name) else panic("the log has two files")
+  if harm is :removed { return remove_file(name) }  // It may be gone already.
+
+  var contents = read_log(name)
   match harm {
-    :unharmed => return
-    :removed => return remove_file(name)
+    :unharmed | :removed => return
     :cut(size) => contents.truncate(size)
     :zeroed_from(start) => for at in start..contents.size { contents[at] = 0 }
+    :end_lost(size, filler) => {
+      end = written_size(contents)
+      expect end > 0
+      start = max(end - size, 0)
+      if filler is some(byte) {
+        for at in start..end { contents[at] = byte }
+      } else {
+        contents.truncate(start)
+      }
+    }
+    :bit_flipped(at) => contents[at] ^= 1
+    :garbage => contents = copy "garbage".bytes
   }
 
   write_file(name, contents)
 }
 
-// Loses the last `size` bytes that the log has written. They're overwritten with `filler`, or cut
-// off if that's none.
-fn lose_end_of_log(size: Int, filler: u8?) {
-  in_use =
-    log_names.max_by(name => (read_file_bytes(name) else []).size) else panic("there are two")
-  var contents = read_file_bytes(in_use) else panic("the log has two files")
-  end = 1 + (contents.find_last_where(byte => byte != 0) else panic("it has entries"))
-  start = max(end - size, 0)
-  if filler is some(byte) {
-    for at in start..end { contents[at] = byte }
-  } else {
-    contents.truncate(start)
-  }
+fn harm_both_logs(harm: Harm) {
+  for name in log_names { do_harm(name, harm) }
+}
 
-  write_file(in_use, contents)
+fn log_in_use() -> Text {
+  log_names.max_by(name => read_log(name).size) else panic("there are two")
 }
 
 // Runs `check` once for each byte of the log, with just that byte damaged. One byte mustn't mislead
@@ -56,16 +86,12 @@ fn for_each_damaged_byte(check: fn()) {
   power_loss()
   count = if each(true, false) { read_file(count_name) else panic("it has a count") } else { "0" }
 
-  intact = log_names.map(name => read_file_bytes(name) else panic("the log has two files"))
-  for file, contents in intact {
-    // The zeros at the end are only reserved space.
-    for at in 0..=(contents.find_last_where(byte => byte != 0) else 0) {
-      var damaged = copy contents
-      damaged[at] ^= 1
-      for other, name in log_names {
-        write_file(name, if other == file { damaged } else { intact[other] })
-      }
-
+  intact = log_names.map(name => (name, read_log(name)))
+  for (name, contents) in intact {
+    // A file with nothing written in it gets its first byte damaged.
+    for at in 0..max(written_size(contents), 1) {
+      for (other, other_contents) in intact { write_file(other, other_contents) }
+      do_harm(name, :bit_flipped(at))
       write_file(count_name, count)
       check()
     }
@@ -149,10 +175,7 @@ test "a checkpoint keeps a disagreement, even through a damaged byte" with scena
 test "a journal whose last entries are wiped is damaged" with scenarios {
   with_mount(() => {
     expect run_command("az move 500").exit_code == 0
-    var contents = read_file_bytes(first_log) else panic("a short log is in its first file")
-    end = contents.find_last_where(byte => byte != 0) else panic("it has entries")
-    for at in end - 150..=end { contents[at] = 0 }
-    write_file(first_log, contents)
+    do_harm(first_log, :end_lost(151, 0))  // This takes the entries of the last few legs.
 
     refusal = run_command("az move 540")
     expect true_position() == 500
@@ -169,7 +192,7 @@ test "however much of the log's end is lost, the mount is found truly or not at 
   with_journal(has_checkpoint, () => {
     for event in history { play(event) }
     needs_homing = run_command("az point 0 --crash-after 0").exit_code == 3
-    lose_end_of_log(size, filler)
+    do_harm(log_in_use(), :end_lost(size, filler))
 
     recovery = run_command("az recover")
     if recovery.exit_code == 0 {
@@ -188,10 +211,14 @@ test "losing the log's end doesn't bring back a pass that's over" with scenarios
     expect run_command("az {command}").exit_code == 0
     position = true_position()
     size = each(1, 10, 20, 40, 100)
-    lose_end_of_log(size, each(none, 0))
+    do_harm(log_in_use(), :end_lost(size, each(none, 0)))
 
-    // The log's last 17 bytes are a mark of its own, and not an entry.
-    (exit_code, why) = if size < 17 { (1, "no unfinished pass") } else { (4, "journal is damaged") }
+    (exit_code, why) = if size < mark_bytes {
+      (1, "no unfinished pass")
+    } else {
+      (4, "journal is damaged")
+    }
+
     refusal = run_command("az resume")
     expect refusal.exit_code == exit_code and refusal.stderr.contains(why)
     expect true_position() == position
@@ -203,10 +230,10 @@ test "losing the log's end doesn't bring back the old limits" with scenarios {
   has_checkpoint = each(false, true)
   with_journal(has_checkpoint, () => {
     expect run_command("az limits --max 10").exit_code == 0
-    lose_end_of_log(size, each(none, 0))
+    do_harm(log_in_use(), :end_lost(size, each(none, 0)))
 
-    // The log has its 17-byte mark after an entry that's appended, but not after a checkpoint.
-    is_intact = size < 17 and not has_checkpoint
+    // The log has no mark after a checkpoint.
+    is_intact = size < mark_bytes and not has_checkpoint
     (exit_code, why) = if is_intact { (1, "-540 to 10") } else { (4, "journal is damaged") }
     refusal = run_command("az move 11")
     expect refusal.exit_code == exit_code and refusal.stderr.contains(why)
@@ -218,7 +245,7 @@ test "losing the log's end doesn't bring back the old limits" with scenarios {
 test "a damaged journal stops the mount until it's replaced and homed" with scenarios {
   with_mount(() => {
     expect run_command("az move 400").exit_code == 0
-    for name in log_names { write_file(name, "garbage") }
+    harm_both_logs(:garbage)
     expect run_command("az move 0") == damaged()
 
     for name in log_names + [count_name] { remove_file(name) }
@@ -231,11 +258,10 @@ test "a damaged journal stops the mount until it's replaced and homed" with scen
 test "init doesn't start afresh on a journal whose logs are emptied, cut or gone" with scenarios {
   with_tolerance(10, () => {
     expect run_command("az limits --max 200").exit_code == 0
-    contents = read_file_bytes(first_log) else panic("a short log is in its first file")
     match each(0..3) {
-      0 => for name in log_names { write_file(name, "") }
-      1 => write_file(first_log, contents[..20])
-      else => for name in log_names { remove_file(name) }
+      0 => harm_both_logs(:cut(0))
+      1 => do_harm(first_log, :cut(inside_first_entry))
+      else => harm_both_logs(:removed)
     }
 
     for command in [init, "az limits", init] {
@@ -243,7 +269,7 @@ test "init doesn't start afresh on a journal whose logs are emptied, cut or gone
       expect refusal.exit_code == 4 and refusal.stderr.ends_with(damaged().stderr)
     }
 
-    for name in log_names { remove_file(name) }
+    harm_both_logs(:removed)
     expect run_command(init) == damaged() and journal_files() == [none, none, copy "2\n".bytes]
 
     remove_file(count_name)
@@ -267,8 +293,8 @@ const every_command: List<Text> = [
 ]
 
 test "whatever happens to the logs, the limits are kept or every command calls them damaged" (
-  first_harm: Harm,
-  second_harm: Harm,
+  first_harm: Ruin,
+  second_harm: Ruin,
   has_checkpoint: Bool,
   is_init_first: Bool,
 ) with scenarios {
@@ -300,8 +326,7 @@ test "a journal that has lost its count needs homing, even after a change of lim
   with_tolerance(10, () => {
     expect run_command("az move 360").exit_code == 0
     remove_file(count_name)
-    contents = read_file_bytes(first_log) else panic("a short log is in its first file")
-    write_file(first_log, contents[..73])
+    do_harm(first_log, :cut(end_of_homing))  // What's left has the mount a whole turn out.
 
     if each(false, true) { expect run_command("az recover") == not_homed() }
     expect run_command("az limits") == printed("limits -540 to 540")
@@ -310,6 +335,29 @@ test "a journal that has lost its count needs homing, even after a change of lim
 
     expect run_command("az home 360").exit_code == 0
     expect run_command("az move 540").exit_code == 0 and true_position() == 540
+  })
+}
+
+test "a damaged journal whose count alone is moved aside is taken to have lost its count"
+    with scenarios {
+  with_tolerance(10, () => {
+    expect run_command("az limits --max 200").exit_code == 0
+    do_harm(first_log, :cut(end_of_homing))
+    expect run_command("az limits").exit_code == 4
+
+    remove_file(count_name)
+    expect run_command("az limits") == printed("limits -540 to 540")
+    expect run_command("az move 10") == not_homed()
+  })
+}
+
+test "with no count and no entries, a damaged journal can be started afresh" with scenarios {
+  with_mount(() => {
+    harm_both_logs(:cut(0))
+    expect run_command(init).exit_code == 4
+
+    remove_file(count_name)
+    expect run_command(init).exit_code == 0 and run_command("az move 10") == not_homed()
   })
 }
 
@@ -331,7 +379,7 @@ test "without its count, no part of a log moves the mount" (
   with_pass(() => {
     for event in history { play(event) }
     remove_file(count_name)
-    if size is some(lost) { lose_end_of_log(lost, none) }
+    if size is some(lost) { do_harm(log_in_use(), :end_lost(lost, none)) }
 
     for order in orders.filter(order => order is not :home | :push_and_recover(_)) {
       position = true_position()
