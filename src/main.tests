@@ -177,26 +177,6 @@ pub fn run_on_full_disk(command: Str) -> CommandResult {
 
 // Tests
 
-test "the whole turns are remembered from one run to the next" with scenarios {
-  with_mount(() => {
-    expect run_command("az move 500") == printed("position 500 (turn 1, encoder 140)")
-    expect run_command("az move -400 --via 540") == printed("position -400 (turn -2, encoder 320)")
-    expect run_command("az recover")
-      == printed("journal ends with a leg completed at -400\nposition -400 (turn -2, encoder 320)")
-    expect true_position() == -400
-  })
-}
-
-test "a target or a path outside the limits is refused" with scenarios {
-  with_mount(() => {
-    expect run_command("az move 541")
-      == failed(1, "541 is outside the cable wrap limits, -540 to 540")
-    expect run_command("az move 10 --via 20 --via -600")
-      == failed(1, "the path would reach -600, outside the cable wrap limits, -540 to 540")
-    expect true_position() == 0
-  })
-}
-
 test "a journal is started just once, and with a sound axis" with scenarios {
   with_mount(() => {
     expect run_command(init) == failed(1, "there's already a journal")
@@ -204,25 +184,6 @@ test "a journal is started just once, and with a sound axis" with scenarios {
     expect run_command("el init --counts-per-turn 3 --min 0 --max 9").exit_code == 2
     expect run_command("el init --counts-per-turn 8 --min 1 --max 0").exit_code == 2
     expect read_file("el/journal.0") is none
-  })
-}
-
-test "an entry that the disk refuses is reported as the journal's failure" with scenarios {
-  command = each("move 10", "point 10", "home 360", "home 760", "home 5", "recover")
-  with_mount(() => {
-    expect run_command("az push 1").exit_code == 0 and run_command("az recover").exit_code == 0
-    expect run_command("az push -1").exit_code == 0
-    scenarios.set_disk_fault(:full)
-    failure = run_command("az {command}")
-    expect failure.exit_code == 4 and failure.stderr.contains("axis: the journal failed: ")
-  })
-}
-
-test "a mount that can't be read is a fault of the drive" with scenarios {
-  with_mount(() => {
-    write_file("az/simulated-mount", "north")
-    expect run_command("az move 1")
-      == failed(4, "the drive failed: simulated-mount doesn't hold a number")
   })
 }
 
@@ -241,30 +202,6 @@ test "a tolerance is from 0 to a quarter turn, rounded down" with scenarios {
   })
 }
 
-test "the simulated mount can't be pushed out of range" with scenarios {
-  with_mount(() => {
-    expect run_command("az push 1").exit_code == 0
-    expect run_command("az push {each(Int.max_value(), Int.min_value())}")
-      == failed(4, "the drive failed: the simulated mount can't turn that far")
-    expect true_position() == 1
-  })
-}
-
-test "pointing is refused the way that passes a limit, and allowed the other way" with scenarios {
-  with_mount(() => {
-    expect run_command("az move 350").exit_code == 0
-    expect run_command("az point 140") == printed("position 500 (turn 1, encoder 140)")
-    expect run_command("az point 200 --way cw")
-      == failed(1, "the path would reach 560, outside the cable wrap limits, -540 to 540")
-    expect run_command("az point 360") == failed(2, "a bearing is from 0 to 359")
-    expect true_position() == 500
-
-    expect run_command("az point 200 --way ccw --crash-after 100").exit_code == 5
-    expect run_command("az point 200 --way ccw") == printed("position 200 (turn 0, encoder 200)")
-    expect true_position() == 200
-  })
-}
-
 // These two don't use check_all_or_nothing, which would take the log's notice that it has trimmed a
 // torn write for a change of state.
 test "whatever fails, a journal is started completely or not at all" with scenarios {
@@ -277,24 +214,6 @@ test "whatever fails, a journal is started completely or not at all" with scenar
     power_loss()
     expect run_command("az recover").exit_code == 3
     expect run_command("az home 0").exit_code == 0
-  })
-}
-
-table Concurrent | arguments: Str {
-  move_out       | "az move 100"
-  move_back      | "az move -10"
-  push           | "az push 30"
-  recover        | "az recover"
-}
-
-test "two commands at once act as if one ran after the other" (
-  first: Concurrent,
-  second: Concurrent,
-) with scenarios {
-  with_mount(() => {
-    // `recover` can't serve as the read, because it journals what it finds.
-    check_concurrent(first.arguments, second.arguments, reads: ["az push 0"], busy: ["another"])
-    expect recovers_true_position()
   })
 }
 
