@@ -173,6 +173,8 @@ test "a home that one disk error stops doesn't end the need for homing" with sce
   })
 }
 
+// This doesn't use check_all_or_nothing, which would take the log's notice that it has trimmed a
+// torn write for a change of state.
 test "whatever fails, the mount is homed completely or not at all" with scenarios {
   with_machine(() => {
     expect run_command(init).exit_code == 0
