@@ -31,6 +31,17 @@ test "a refused homing doesn't leave the old position in force" with scenarios {
   })
 }
 
+test "homing ends a disagreement, and a refused one then brings back the need" with scenarios {
+  with_tolerance(10, () => {
+    expect run_command("az move 500 --crash-after 400").exit_code == 5
+    expect run_command("az recover --encoder 101").exit_code == 3
+    expect run_command("az home 400") == printed("position 400 (turn 1, encoder 40)")
+    expect run_command("az home 760")
+      == failed(1, "760 is outside the cable wrap limits, -540 to 540; the mount now needs homing")
+    expect run_command("az move 540") == not_homed()
+  })
+}
+
 test "whatever stops a homing, it says so, and nothing moves until one succeeds" with scenarios {
   (position, mount, exit_code, why) = each(
     (760, "40", 1, "760 is outside the cable wrap limits, -540 to 540"),
@@ -65,6 +76,13 @@ test "a typo in home gives up the old position" with scenarios {
       == failed(2, "home takes one POSITION, an integer; the mount now needs homing")
     expect run_command("az move 540") == not_homed()
     expect true_position() == 360
+  })
+}
+
+test "a typo in home stops the next move, though the old position was right" with scenarios {
+  with_tolerance(10, () => {
+    expect run_command("az move -300").exit_code == 0
+    expect run_command("az home 6O").exit_code == 2 and run_command("az move 540").exit_code == 3
   })
 }
 

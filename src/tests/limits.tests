@@ -41,6 +41,13 @@ test "limits are changed before and after homing, if they leave the mount inside
       == failed(1, "the mount is at 360, outside the new limits, -400 to 359")
     expect run_command("az limits --min 360 --max 600") == printed("limits 360 to 600")
     expect run_command("az move 600") == printed("position 600 (turn 1, encoder 240)")
+  })
+}
+
+test "a minimum above the maximum in force is wrong usage" with scenarios {
+  with_tolerance(10, () => {
+    expect run_command("az move 360").exit_code == 0
+    expect run_command("az limits --min 360 --max 600").exit_code == 0
     expect run_command("az limits --min 601")
       == failed(2, "the minimum, 601, would be above the maximum, 600")
     expect run_command("az limits") == printed("limits 360 to 600")

@@ -28,9 +28,22 @@ test "pointing is refused the way that passes a limit, and allowed the other way
     expect run_command("az point 140") == printed("position 500 (turn 1, encoder 140)")
     expect run_command("az point 200 --way cw")
       == failed(1, "the path would reach 560, outside the cable wrap limits, -540 to 540")
+    expect true_position() == 500
+    expect run_command("az point 200 --way ccw") == printed("position 200 (turn 0, encoder 200)")
+  })
+}
+
+test "a bearing that isn't within one turn is wrong usage" with scenarios {
+  with_mount(() => {
+    expect run_command("az move 500").exit_code == 0
     expect run_command("az point 360") == failed(2, "a bearing is from 0 to 359")
     expect true_position() == 500
+  })
+}
 
+test "pointing again after a crash ends on the same turn" with scenarios {
+  with_mount(() => {
+    expect run_command("az move 500").exit_code == 0
     expect run_command("az point 200 --way ccw --crash-after 100").exit_code == 5
     expect run_command("az point 200 --way ccw") == printed("position 200 (turn 0, encoder 200)")
     expect true_position() == 200

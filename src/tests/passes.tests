@@ -75,7 +75,7 @@ test "a file that's empty, too long, not text or unreadable is wrong usage" with
 
 // Following
 
-test "a pass is tracked on the turn that it fits on, and resumed after a crash" with scenarios {
+test "a pass is tracked on the turn that it fits on" with scenarios {
   with_tolerance(10, () => {
     write_bearings("first.txt", [170, 260, 350, 80, 120])
     expect run_command("az track first.txt") == printed(
@@ -84,6 +84,13 @@ test "a pass is tracked on the turn that it fits on, and resumed after a crash" 
 
     write_bearings("second.txt", [140, 170, 200, 260])
     expect run_command("az plan second.txt") == printed("pass would run from 140 to 260")
+  })
+}
+
+test "a pass is resumed after a crash, even once its file holds one that's refused" with scenarios {
+  with_tolerance(10, () => {
+    expect run_command("az move 480").exit_code == 0
+    write_bearings("second.txt", [140, 170, 200, 260])
     expect run_command("az track second.txt --crash-after 380")
       == failed(5, "simulated crash, with the mount really at 180")
     expect run_command("az recover") == printed(

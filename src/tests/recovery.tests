@@ -136,12 +136,6 @@ test "a reading is accepted up to the tolerance beyond an open leg" with scenari
       3,
       "manual homing needed: the encoder reads 101, which doesn't single out an allowed position within half a turn of 405 and within the 10-count tolerance",
     )
-
-    expect run_command("az home 400") == printed("position 400 (turn 1, encoder 40)")
-    expect run_command("az home 760")
-      == failed(1, "760 is outside the cable wrap limits, -540 to 540; the mount now needs homing")
-
-    expect run_command("az move 540") == not_homed()
   })
 }
 

@@ -2,18 +2,22 @@
 import server/scenarios { power_loss, read_file, run_command, write_file }
 import ../main {
   count_name, failed, first_log, init, journal_files, log_names, printed, true_position, with_files,
-  with_machine, with_mount, with_pass,
+  with_machine, with_mount, with_pass, with_tolerance,
 }
 
 // init
 
-test "a journal is started just once, and with a sound axis" with scenarios {
+test "a journal is started just once" with scenarios {
   with_mount(() => {
     expect run_command(init) == failed(1, "there's already a journal")
-    expect run_command("el recover") == failed(2, "no journal here; run init")
-    expect run_command("el init --counts-per-turn 3 --min 0 --max 9").exit_code == 2
-    expect run_command("el init --counts-per-turn 8 --min 1 --max 0").exit_code == 2
-    expect read_file("el/journal.0") is none
+  })
+}
+
+test "a journal is only started with a sound axis" with scenarios {
+  with_machine(() => {
+    expect run_command("az init --counts-per-turn 3 --min 0 --max 9").exit_code == 2
+    expect run_command("az init --counts-per-turn 8 --min 1 --max 0").exit_code == 2
+    expect read_file(first_log) is none
   })
 }
 
@@ -61,6 +65,13 @@ test "an init that stopped before its first entry can be run again" with scenari
 
 // The command line
 
+test "a DIR that's missing has no journal, and isn't given one" with scenarios {
+  with_mount(() => {
+    expect run_command("el recover") == failed(2, "no journal here; run init")
+    expect read_file("el/journal.0") is none
+  })
+}
+
 test "a DIR that's a file has no journal" with scenarios {
   with_files([("az", "0\n".bytes)], () => {
     expect run_command("az limits") == failed(2, "no journal here; run init")
@@ -94,14 +105,18 @@ test "an option that's given twice is wrong usage, and changes nothing" with sce
   })
 }
 
-test "only --via may be given twice, and a typo in home stops the next move" with scenarios {
+test "a second --min is refused, even with another value and before homing" with scenarios {
   with_machine(() => {
     expect run_command("{init} --tolerance 10").exit_code == 0
     expect run_command("az limits --min -200 --min 0")
       == failed(2, "--min was given twice (see --help)")
     expect run_command("az home -360") == printed("position -360 (turn -1, encoder 0)")
+  })
+}
+
+test "--via may be given twice" with scenarios {
+  with_tolerance(10, () => {
     expect run_command("az move -300 --via -400 --via -400")
       == printed("position -300 (turn -1, encoder 60)")
-    expect run_command("az home 6O").exit_code == 2 and run_command("az move 540").exit_code == 3
   })
 }
