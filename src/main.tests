@@ -40,6 +40,16 @@ pub fn with_tolerance(tolerance: Int?, scene: fn()) {
   })
 }
 
+// Runs a scene with a mount at 0 whose cables only allow a turn and a half.
+pub fn with_short_cables(scene: fn()) {
+  with_machine(() => {
+    expect run_command("az init --counts-per-turn 360 --min -270 --max 270").stdout
+      == "journal started; home the mount before moving it\n"
+    expect run_command("az home 0") == printed("position 0 (turn 0, encoder 0)")
+    scene()
+  })
+}
+
 // Runs a scene with the mount at 20, and the first three bearings of this pass reached.
 pub fn with_pass(scene: fn()) {
   with_tolerance(10, () => {

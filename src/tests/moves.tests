@@ -1,6 +1,8 @@
 // Moving and pointing the mount.
 import server/scenarios { check_concurrent, run_command, write_file }
-import ../main { failed, printed, recovers_true_position, true_position, with_mount }
+import ../main {
+  failed, printed, recovers_true_position, true_position, with_mount, with_short_cables,
+}
 
 test "the whole turns are remembered from one run to the next" with scenarios {
   with_mount(() => {
@@ -30,6 +32,15 @@ test "pointing is refused the way that passes a limit, and allowed the other way
       == failed(1, "the path would reach 560, outside the cable wrap limits, -540 to 540")
     expect true_position() == 500
     expect run_command("az point 200 --way ccw") == printed("position 200 (turn 0, encoder 200)")
+  })
+}
+
+test "pointing the short way doesn't fall back on the long way" with scenarios {
+  with_short_cables(() => {
+    expect run_command("az point 180") == printed("position 180 (turn 0, encoder 180)")
+    expect run_command("az point 280")
+      == failed(1, "the path would reach 280, outside the cable wrap limits, -270 to 270")
+    expect run_command("az point 280 --way ccw") == printed("position -80 (turn -1, encoder 280)")
   })
 }
 

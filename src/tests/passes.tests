@@ -2,7 +2,8 @@
 import server/scenarios { check_concurrent, power_loss, remove_file, run_command, write_file }
 import ../main {
   expect_rest_of_pass, failed, no_pass, out_and_back, printed, progress, recovers_true_position,
-  too_long, true_position, with_journal, with_mount, with_pass, with_tolerance, write_bearings,
+  too_long, true_position, with_journal, with_mount, with_pass, with_short_cables, with_tolerance,
+  write_bearings,
 }
 
 // Planning
@@ -102,6 +103,22 @@ test "a pass is resumed after a crash, even once its file holds one that's refus
       == failed(1, "on every turn, the pass would go outside the cable wrap limits, -540 to 540")
     expect run_command("az resume --until 3") == printed(
       "pass from 140 to 260, 3 of 4 bearings reached\nposition 200 (turn 0, encoder 200)"
+    )
+  })
+}
+
+test "a pass below 0 is started after a push, and then holds the minimum" with scenarios {
+  with_short_cables(() => {
+    expect run_command("az move -80").exit_code == 0
+    expect run_command("az push -20") == printed("the mount is really at -100")
+    write_file("pass", "\r\n 250 \r\n\r\n200\r\n100\r\n")
+    expect run_command("az track pass --until 1") == printed(
+      "pass from -110 to -260, 1 of 3 bearings reached\nposition -110 (turn -1, encoder 250)"
+    )
+
+    expect run_command("az limits --min -200") == failed(
+      1,
+      "the unfinished pass would go outside the new limits, -200 to 270; finish it with resume, or drop it with move -110",
     )
   })
 }
