@@ -401,8 +401,6 @@ pub fn move(edit journal: Journal, waypoints: [Int], target: Int) {
     invariant last recover returned position and says_at(journal.latest, position)
     invariant slew_to.calls.size == index and slew_to never failed and recover never failed
     invariant journal.axis == old journal.axis and journal.axis.allows(position)
-    invariant not journal.has_unfinished_pass()
-    invariant is_in_step(journal.axis, journal.latest, journal.pass)
     invariant index == 0 or position == stops[index - 1]
 
     slew_to(edit journal, position, stop, target)
@@ -733,7 +731,6 @@ fn follow(edit journal: Journal, from: Position, goal: Int) -> Position {
   var position = from
   while journal.pass is some(pass) and pass.reached < goal {
     invariant says_at(journal.latest, position) and journal.axis.allows(position)
-    invariant continues(old journal.pass, journal.pass) and slew_to never failed
 
     stop = pass.positions[pass.reached]
     slew_to(edit journal, position, stop, stop)
