@@ -29,8 +29,8 @@
   Every recovery that finds the mount somewhere new is journaled, so small drifts don't add up.
 - The journal and the encoder disagree if no position inside the limits has the reading and is
   within half a turn of what the journal expects, or if two are each exactly half a turn away.
-- The mount may stand on a limit, but past one it needs
-  homing, and has to be turned back inside by hand first.
+- The mount may stand on a limit, but past one it needs homing, and has to be turned back inside by
+  hand first.
 - The tolerance can only refuse more. It doesn't settle a tie or widen the limits, and doesn't apply
   to `home`. The message of every disagreement gives it.
 - If the disk refuses a disagreement's entry, the command still asks for homing, and says that it

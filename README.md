@@ -136,12 +136,13 @@ log's limits, which may be old ones, and if its logs have no entries, `init` sta
   mount was just found, is at most a quarter turn, and stays inside the limits. Nothing is sent for
   a move whose target or path is outside them.
 - **Moving.** A move goes straight through its waypoints to its target, and `point` turns the way
-  that was asked for. If it's allowed, either one only fails because the mount needs homing, the
-  disk, the drive or the encoder fails, or a leg ends in the wrong place. No leg follows such a
-  failure.
+  that was asked for. Once the journal is open, one that's allowed only fails if the mount needs
+  homing, the disk, the drive or the encoder fails, or a leg ends in the wrong place. No leg follows
+  such a failure.
 - **Recovering.** A recovered position has the encoder's remainder, is inside the limits, and is
-  within half a turn and any tolerance of what the journal expects. A mount that stopped anywhere on
-  its unfinished leg is found there, if the encoder reads truly and the disk works.
+  within half a turn of what the journal expects. It's also within any tolerance of the journal's
+  position or its unfinished leg. A mount that stopped anywhere on that leg is found there, if the
+  encoder reads truly and the disk works.
 - **Homing.** A reading that fits no such position, or two, makes the position unknown, unless the
   disk refuses to record that. Nothing is then sent until a `home` that the encoder and the limits
   agree with. Once the journal is open, a `home` that fails leaves the position unknown, unless the
@@ -165,7 +166,7 @@ log's limits, which may be old ones, and if its logs have no entries, `init` sta
   tested.
 - **They don't cover the drive, or the library that stores the log.** That each reading is within
   one turn, each leg ends where it was sent and each record is sound is checked as the program runs.
-- **A failing disk can hide two things.** A disagreement that never reached the disk is forgotten,
+- **They can't cover what wasn't saved.** A disagreement that never reached the disk is forgotten,
   so the mount moves without homing if the encoder comes back into agreement. And losing an entry
   that a crash or a disk failure left uncounted goes unnoticed.
 

@@ -200,7 +200,8 @@ pub fn last_known(edit journal: Journal) -> Whereabouts {
   claim before Journal.append(_, entry) { entry is :lost and (old journal).latest is none }
 
   journal.latest else {
-    loss.record_if_unwritten(edit journal) catch _ {}  // The mount needs homing either way.
+    // If this write fails, the count is still missing, so the mount needs homing either way.
+    loss.record_if_unwritten(edit journal) catch _ {}
     fail NeedsHoming.not_homed
   }
 }

@@ -1,7 +1,7 @@
 // Journals that the position is lost, so that the mount needs homing and has no pass.
 //
-// A command may only tell the operator so once it has written an entry of its own, since what it
-// replayed may not be on the disk. So the first write has to succeed, and a second copy doesn't.
+// A command may only say that it has recorded a loss once it has written an entry of its own, since
+// what it replayed may not be on the disk. So the first write has to succeed, and a copy doesn't.
 import journal/journal { Journal }
 import ./controller { Drive }
 

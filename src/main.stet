@@ -25,7 +25,7 @@ claim before controller.slew_to(_, from) {
 }
 
 // There's no way to the drive but `slew_to`, whose claims say what it may send, and no way into the
-// journal but through the controller.
+// journal but through these functions.
 claim never uses Drive.send except [controller.slew_to]
 
 claim never uses Journal.append except [
