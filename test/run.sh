@@ -26,5 +26,11 @@ code=0
 [ $code = 101 ]
 expect_only az/simulated-mount 300
 
+# The count isn't saved through a link.
+mv az/journal.count az/linked
+ln -s linked az/journal.count
+expect_exit 4 az move 0
+expect_text err 'access is denied'
+
 expect_exit 0 --help
 expect_text out usage

@@ -5,7 +5,10 @@
 import error
 import io
 
-fn path_in(folder: Path) -> Path { "{folder}/journal.count" }
+const file_name = "journal.count"
+
+// The name goes in as data, so that a save doesn't follow a link that has taken the file's place.
+fn path_in(folder: Path) -> Path { "{folder}/{file_name}" }
 
 internal fn save_count(folder: Path, count: Size) {
   io.save(path_in(folder), "{count}\n") catch e { fail e.error() }
